@@ -1,0 +1,3 @@
+# whylate
+
+Explains the slowest responses of periodic tasks in a scheduler trace.

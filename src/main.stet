@@ -1,0 +1,61 @@
+// The command: it reads the files, and prints the report. No other module uses a port.
+import cli
+import io
+import system
+import ./report
+import ./syntax { BadLine }
+import ./task_set { TaskSet }
+
+// Explains the slowest responses in a scheduler trace.
+data Options {
+  tasks: cli.File,  // each task's priority and deadline
+}
+
+Options is cli.Cli { tasks as "TASKS" }
+
+// A run that ends with a message in place of a report.
+data Stop { exit_code: u8, message: Text }
+
+const bad_input: u8 = 1
+const cannot_start: u8 = 2
+const lost_output: u8 = 3
+
+// Passes each line of a file, or else of standard input, to `add_line`.
+fn read_lines(path: Path?, name: Str, add_line: fn([u8]) fails BadLine) {
+  var line_number = 0
+  io.reader_or_stdin(path).each_line(line => {
+    line_number += 1
+    add_line(line)
+  }) catch e {
+    fail match e {
+      BadLine(bad) => Stop { exit_code: bad_input, message: "{name}:{line_number}: {bad.reason}" }
+      io.Error(error) => Stop { exit_code: cannot_start, message: "{error}" }
+    }
+  }
+}
+
+fn read_tasks(file: cli.File) -> TaskSet {
+  var set = TaskSet()
+  read_lines(file.path(), file.text(), line => set.add_line(line))
+  if set.tasks.is_empty() {
+    fail Stop { exit_code: bad_input, message: "{file.text()}: there are no tasks" }
+  }
+
+  set
+}
+
+fn run(options: Options) {
+  set = read_tasks(options.tasks)
+  io.with_stdout(print => print(report.task_table(set))) catch e {
+    fail Stop { exit_code: lost_output, message: "the output is incomplete: {e}" }
+  }
+}
+
+fn main() -> u8 {
+  options = cli.read<Options>("whylate") catch e { return cli.report(e) }
+  run(options) catch stop {
+    return io.report(stop.exit_code, "whylate: {system.unquoted_line(stop.message)}")
+  }
+
+  0
+}
