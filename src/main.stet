@@ -2,16 +2,18 @@
 import cli
 import io
 import system
+import ./replay { Recording, Replay }
 import ./report
 import ./syntax { BadLine }
 import ./task_set { TaskSet }
 
 // Explains the slowest responses in a scheduler trace.
 data Options {
-  tasks: cli.File,  // each task's priority and deadline
+  tasks: cli.File,        // each task's priority and deadline
+  trace: cli.FileOrDash,  // the events, or - for standard input
 }
 
-Options is cli.Cli { tasks as "TASKS" }
+Options is cli.Cli { tasks as "TASKS", trace as "TRACE" }
 
 // A run that ends with a message in place of a report.
 data Stop { exit_code: u8, message: Text }
@@ -44,9 +46,16 @@ fn read_tasks(file: cli.File) -> TaskSet {
   set
 }
 
+fn read_trace(file: cli.FileOrDash, take set: TaskSet) -> Recording {
+  var replay = Replay(set)
+  read_lines(file.path(), file.text(), line => replay.add_line(line))
+  replay.finish()
+    else fail Stop { exit_code: bad_input, message: "{file.text()}: there are no events" }
+}
+
 fn run(options: Options) {
-  set = read_tasks(options.tasks)
-  io.with_stdout(print => print(report.task_table(set))) catch e {
+  recording = read_trace(options.trace, read_tasks(options.tasks))
+  io.with_stdout(print => print(report.processor_time(recording))) catch e {
     fail Stop { exit_code: lost_output, message: "the output is incomplete: {e}" }
   }
 }

@@ -11,14 +11,29 @@ fn stopped(exit_code: u8, message: Str) -> CommandResult {
   CommandResult { exit_code, stderr: "whylate: {message}\n" }
 }
 
-test "the tasks are listed, most urgent first" with scenarios {
+test "every tick is in the processor's time" with scenarios {
   with_tool(() => {
-    expect run_command("tasks").stdout == """
-      task   priority  deadline
-      pitch        30        40
-      log           1       900
+    trace = "100 switch log\n110 enter timer\n112 exit timer\n120 gap\n125 resume idle\n150 end\n"
+    expect run_command("tasks -", input: trace).stdout.starts_with("""
+      PROCESSOR TIME
+      50 ticks, from 100 to 150, with 1 gap
+         0   0.0%  task pitch
+        18  36.0%  task log
+         2   4.0%  interrupt timer
+        25  50.0%  idle
+         5  10.0%  trace gap
 
-      """
+      """)
+  })
+}
+
+test "a bad trace is named, with the line, and nothing is reported" with scenarios {
+  with_tool(() => {
+    write_file("backward", "# bench 4\n9 switch log\n8 end\n")
+    expect run_command("tasks backward")
+      == stopped(1, "backward:3: time goes backward, from 9 to 8")
+    expect run_command("tasks -", input: "\n") == stopped(1, "-: there are no events")
+    expect run_command("tasks x") == stopped(2, "\"x\": no such file or folder")
   })
 }
 
@@ -26,8 +41,8 @@ test "a bad task file is named, with the line" with scenarios {
   with_tool(() => {
     write_file("twice", "a priority 1 deadline 2\n\na priority 1 deadline 2\n")
     write_file("empty", "# nothing\n")
-    expect run_command("twice") == stopped(1, "twice:3: a is declared twice")
-    expect run_command("empty") == stopped(1, "empty: there are no tasks")
-    expect run_command("x") == stopped(2, "\"x\": no such file or folder")
+    expect run_command("twice -") == stopped(1, "twice:3: a is declared twice")
+    expect run_command("empty -") == stopped(1, "empty: there are no tasks")
+    expect run_command("x -") == stopped(2, "\"x\": no such file or folder")
   })
 }

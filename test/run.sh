@@ -3,5 +3,5 @@
 set -e
 
 echo 'pitch priority 30 deadline 40' > tasks
-"$PROGRAM" tasks > out
-grep -q '^pitch  *30  *40$' out
+printf '0 switch pitch\n7 end\n' | "$PROGRAM" tasks - > out
+grep -q '7  100.0%  task pitch' out

@@ -1,0 +1,54 @@
+// The lines of a trace, one at a time. Whether they agree with each other is for the replay.
+import ./syntax { Tick, parse_name, parse_number, refuse, words_of }
+import ./task_set { TaskId, TaskSet }
+
+pub type Event =
+  | switch(TaskId?)  // With no task, the processor goes idle.
+  | enter(interrupt: Str)
+  | exit(interrupt: Str)
+  | gap
+  | state(Fact)
+  | resume(TaskId?)
+  | end
+
+// What the recorder found to be so when it came back from a gap.
+pub type Fact = inside(interrupt: Str)
+
+// Returns none for a line that's blank or only a comment.
+pub fn parse_line(line: [u8], set: TaskSet) -> (Tick, Event)? {
+  from line
+
+  words = words_of(line)
+  tick = parse_number(try words.first())
+  event: Event = match words[1..] {
+    ["switch", task] => :switch(parse_task_or_idle(task, set))
+    ["enter", interrupt] => :enter(parse_name(interrupt))
+    ["exit", interrupt] => :exit(parse_name(interrupt))
+    ["gap"] => :gap
+    ["state", "inside", interrupt] => :state(:inside(parse_name(interrupt)))
+    ["resume", task] => :resume(parse_task_or_idle(task, set))
+    ["end"] => :end
+    [verb, ..] => refuse(advice(verb))
+    [] => refuse("expected an event after the tick")
+  }
+
+  (tick, event)
+}
+
+fn parse_task(word: Str, set: TaskSet) -> TaskId {
+  set.find(word) else refuse("'{word}' isn't in the task file")
+}
+
+fn parse_task_or_idle(word: Str, set: TaskSet) -> TaskId? {
+  if word == "idle" { none } else { parse_task(word, set) }
+}
+
+fn advice(verb: Str) -> Text {
+  match verb {
+    "switch" | "resume" => "expected TICK {verb} TASK, or TICK {verb} idle"
+    "enter" | "exit" => "expected TICK {verb} INTERRUPT"
+    "gap" | "end" => "expected nothing after {verb}"
+    "state" => "expected TICK state inside INTERRUPT"
+    else => "'{verb}' isn't an event"
+  }
+}

@@ -1,0 +1,19 @@
+// The periods in which the recorder lost events.
+import ./syntax { Tick }
+
+// A gap with no ticks is still a gap, since events were lost at that moment.
+pub data Gap { start: Tick, end: Tick } where start <= end
+
+pub type Gaps { pub readonly all: List<Gap> = [] }
+  claim every i in 0..@all.size {
+    every j in i + 1..@all.size { @all[i].end <= @all[j].start }
+  }
+
+pub fn Gaps.new() -> Gaps { Gaps {} }
+
+pub fn Gaps.add(edit self, gap: Gap) {
+  require @all.is_empty() or @all[@all.size - 1].end <= gap.start
+  claim @all == old @all + [gap]
+
+  @all.push(gap)
+}
