@@ -3,6 +3,8 @@ import ./syntax { Tick, parse_name, parse_number, refuse, words_of }
 import ./task_set { TaskId, TaskSet }
 
 pub type Event =
+  | release(task: TaskId, number: Tick)
+  | finish(task: TaskId, number: Tick)
   | switch(TaskId?)  // With no task, the processor goes idle.
   | enter(interrupt: Str)
   | exit(interrupt: Str)
@@ -12,7 +14,7 @@ pub type Event =
   | end
 
 // What the recorder found to be so when it came back from a gap.
-pub type Fact = inside(interrupt: Str)
+pub type Fact = open(task: TaskId, number: Tick) | inside(interrupt: Str)
 
 // Returns none for a line that's blank or only a comment.
 pub fn parse_line(line: [u8], set: TaskSet) -> (Tick, Event)? {
@@ -21,10 +23,13 @@ pub fn parse_line(line: [u8], set: TaskSet) -> (Tick, Event)? {
   words = words_of(line)
   tick = parse_number(try words.first())
   event: Event = match words[1..] {
+    ["release", task, number] => :release(parse_task(task, set), parse_number(number))
+    ["finish", task, number] => :finish(parse_task(task, set), parse_number(number))
     ["switch", task] => :switch(parse_task_or_idle(task, set))
     ["enter", interrupt] => :enter(parse_name(interrupt))
     ["exit", interrupt] => :exit(parse_name(interrupt))
     ["gap"] => :gap
+    ["state", "open", task, number] => :state(:open(parse_task(task, set), parse_number(number)))
     ["state", "inside", interrupt] => :state(:inside(parse_name(interrupt)))
     ["resume", task] => :resume(parse_task_or_idle(task, set))
     ["end"] => :end
@@ -45,10 +50,11 @@ fn parse_task_or_idle(word: Str, set: TaskSet) -> TaskId? {
 
 fn advice(verb: Str) -> Text {
   match verb {
+    "release" | "finish" => "expected TICK {verb} TASK NUMBER"
     "switch" | "resume" => "expected TICK {verb} TASK, or TICK {verb} idle"
     "enter" | "exit" => "expected TICK {verb} INTERRUPT"
     "gap" | "end" => "expected nothing after {verb}"
-    "state" => "expected TICK state inside INTERRUPT"
+    "state" => "expected TICK state, then open TASK NUMBER or inside INTERRUPT"
     else => "'{verb}' isn't an event"
   }
 }

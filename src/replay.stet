@@ -1,4 +1,5 @@
 // Replays a trace's events in order, and refuses any that contradicts those before it.
+import ./activations { Ledger }
 import ./events { Event, Fact }
 import ./gaps { Gap, Gaps }
 import ./processor { Processor }
@@ -8,6 +9,7 @@ import ./task_set { TaskId, TaskSet }
 // All that a trace shows. It covers the ticks in `start..end`.
 pub data Recording {
   set: TaskSet,
+  ledgers: SideTable<TaskId, Ledger>,
   start: Tick = 0,
   end: Tick = 0,
   processor: Processor = Processor(),
@@ -23,7 +25,10 @@ type Phase =
 
 pub type Replay { recording: Recording, phase: Phase = :not_started }
 
-pub fn Replay.new(take set: TaskSet) -> Replay { Replay { recording: Recording { set } } }
+pub fn Replay.new(take set: TaskSet) -> Replay {
+  ledgers = SideTable<TaskId, Ledger>.filled_by(set.tasks, task => Ledger(task.name))
+  Replay { recording: Recording { set, ledgers } }
+}
 
 pub fn Replay.add_line(edit self, line: [u8]) {
   (tick, event) = events.parse_line(line, @recording.set) else return
@@ -37,12 +42,8 @@ pub fn Replay.add_line(edit self, line: [u8]) {
 
 // Returns none if the trace had no events.
 pub fn Replay.finish(take self) -> Recording? {
-  match @phase {
-    :not_started => return none
-    :in_gap(start) | :restating(start) => @recording.gaps.add(Gap { start, end: @recording.end })
-    :recording | :ended => {}
-  }
-
+  if @phase is :not_started { return none }
+  if @phase is not :ended { @end(@recording.end) }
   take @recording
 }
 
@@ -65,26 +66,25 @@ fn Replay.advance_to(edit self, tick: Tick) {
 
 fn Replay.apply(edit self, tick: Tick, event: Event) {
   match event {
+    :release(task, number) => @recording.ledgers[task].release(tick, number)
+    :finish(task, number) => {
+      @check_running(task)
+      @recording.ledgers[task].finish(tick, number)
+    }
     :switch(task) => @recording.processor.switch(tick, task)
     :enter(interrupt) => @recording.processor.enter(tick, interrupt)
     :exit(interrupt) => @recording.processor.exit(tick, interrupt)
     :gap => @begin_gap(tick)
     :state(_) | :resume(_) => refuse("there is no gap to resume from")
-    :end => @phase = :ended
+    :end => @end(tick)
   }
 }
 
 fn Replay.apply_in_gap(edit self, start: Tick, tick: Tick, event: Event) {
   match event {
-    :state(fact) => {
-      @restate(tick, fact)
-      @phase = :restating(start)
-    }
+    :state(fact) => @restate(start, tick, fact)
     :resume(task) => @resume(Gap { start, end: tick }, task)
-    :end if @phase is :in_gap(_) => {
-      @recording.gaps.add(Gap { start, end: tick })
-      @phase = :ended
-    }
+    :end => @end(tick)
     else => refuse("expected a resume, since a gap began at {start}")
   }
 }
@@ -95,14 +95,31 @@ fn Replay.begin_gap(edit self, tick: Tick) {
   @phase = :in_gap(tick)
 }
 
-fn Replay.restate(edit self, tick: Tick, fact: Fact) {
+fn Replay.restate(edit self, gap_start: Tick, tick: Tick, fact: Fact) {
   match fact {
+    :open(task, number) => @recording.ledgers[task].restate(gap_start, tick, number)
     :inside(interrupt) => @recording.processor.enter(tick, interrupt)
   }
+
+  @phase = :restating(gap_start)
 }
 
 fn Replay.resume(edit self, gap: Gap, task: TaskId?) {
+  for edit ledger in @recording.ledgers.items { ledger.resume(gap.start) }
   @recording.gaps.add(gap)
   @recording.processor.switch(gap.end, task)
   @phase = :recording
+}
+
+fn Replay.end(edit self, tick: Tick) {
+  gap_start: Tick? = if @phase is :in_gap(start) | :restating(start) { start } else { none }
+  if gap_start is some(start) { @recording.gaps.add(Gap { start, end: tick }) }
+  for edit ledger in @recording.ledgers.items { ledger.end(tick, gap_start) }
+  @phase = :ended
+}
+
+fn Replay.check_running(self, task: TaskId) {
+  if @recording.processor.owners.latest() != :task(task) {
+    refuse("{@recording.set.tasks[task].name} isn't running")
+  }
 }

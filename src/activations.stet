@@ -1,0 +1,118 @@
+// Pairs one task's releases with its finishes. A task works through its activations in order, so
+// one that's released while another is open has to wait for it.
+import ./syntax { Tick, refuse }
+
+pub type Ending =
+  | finished
+  | lost     // It wasn't seen again after a gap, and ends here where that gap starts.
+  | cut_off  // It was still open when the trace ended.
+
+// The part of an activation that the trace shows, which is the ticks in `release..end`.
+pub data Activation {
+  number: Int,
+  release: Tick,  // If the release was in a gap, this is where that gap ends.
+  turn: Tick,     // Until this tick, the task's running is for earlier activations.
+  end: Tick,
+  saw_release: Bool,
+  ending: Ending,
+} where release <= turn <= end
+
+// Unless the activation is whole, its real response time is at least this.
+pub fn Activation.response(self) -> Tick { @end - @release }
+
+pub fn Activation.is_whole(self) -> Bool { @saw_release and @ending == :finished }
+
+data Open { number: Int, release: Tick, saw_release: Bool }
+
+pub type Ledger {
+  name: Text,
+  pub readonly closed: List<Activation> = [],
+  open: Deque<Open> = Deque(),
+  newest: Int? = none,     // the highest number so far
+  may_skip: Bool = false,  // Numbers after `newest` may have been used up in a gap.
+  restated: Int? = none,   // the last number that was stated to be open after the current gap
+}
+
+pub fn Ledger.new(take name: Text) -> Ledger { Ledger { name } }
+
+pub fn Ledger.release(edit self, tick: Tick, number: Tick) {
+  @admit(Open { number, release: tick, saw_release: true })
+}
+
+pub fn Ledger.finish(edit self, tick: Tick, number: Tick) {
+  oldest = @open.first() else refuse("{@name} has no open activation")
+  if oldest.number != number {
+    refuse("the oldest open activation of {@name} is {oldest.number}")
+  }
+
+  @close_oldest(tick, :finished)
+}
+
+// Notes that an activation is open at the end of a gap, so those before it have finished.
+pub fn Ledger.restate(edit self, gap_start: Tick, tick: Tick, number: Tick) {
+  if @restated is some(previous) {
+    if number - 1 != previous { refuse("{@name} {number} doesn't follow {@name} {previous}") }
+  } else {
+    while @open.first() is some(oldest) and oldest.number < number {
+      @close_oldest(gap_start, :lost)
+    }
+
+    @may_skip = @open.is_empty()
+  }
+
+  if @newest is some(newest) and number <= newest {
+    if not (@open.first() is some(oldest) and oldest.number <= number) {
+      refuse("{@name} {number} can't be open, since it was over before the gap")
+    }
+  } else {
+    @admit(Open { number, release: tick, saw_release: false })
+  }
+
+  @restated = number
+}
+
+// Ends a gap. If nothing was stated to be open, everything finished in the gap.
+pub fn Ledger.resume(edit self, gap_start: Tick) {
+  if @restated.take() is some(last) {
+    if last != @newest {
+      refuse("{@name} {last} is open, so the activations after it must be too")
+    }
+  } else {
+    @close_all(gap_start, :lost)
+    @may_skip = true
+  }
+}
+
+// Ends the trace, which may stop in a gap. An activation that's open after a gap keeps those behind
+// it open, even if the trace stops before it says so.
+pub fn Ledger.end(edit self, tick: Tick, gap_start: Tick?) {
+  if gap_start is some(start) and @restated is none { @close_all(start, :lost) }
+  @close_all(tick, :cut_off)
+}
+
+fn Ledger.close_all(edit self, tick: Tick, ending: Ending) {
+  while not @open.is_empty() { @close_oldest(tick, ending) }
+}
+
+// Counts the activations that began and ended inside gaps, as far as the numbers show.
+pub fn Ledger.unseen_count(self) -> Int {
+  [first, .., last] = @closed else return 0
+  last.number - first.number - (@closed.size - 1)
+}
+
+fn Ledger.admit(edit self, activation: Open) {
+  number = activation.number
+  if @newest is some(newest) and (number <= newest or (number - 1 > newest and not @may_skip)) {
+    refuse("{@name} {number} doesn't follow {@name} {newest}")
+  }
+
+  @open.push_back(activation)
+  @newest = number
+  @may_skip = false
+}
+
+fn Ledger.close_oldest(edit self, end: Tick, ending: Ending) {
+  Open { number, release, saw_release } = @open.pop_front() else panic("an activation is open")
+  turn = if @closed.last() is some(previous) { max(release, previous.end) } else { release }
+  @closed.push(Activation { number, release, turn, end, saw_release, ending })
+}
