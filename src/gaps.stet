@@ -17,3 +17,11 @@ pub fn Gaps.add(edit self, gap: Gap) {
 
   @all.push(gap)
 }
+
+// Whether a gap overlaps the period from `start` to `end`, or even borders it.
+pub fn Gaps.touch(self, start: Tick, end: Tick) -> Bool {
+  claim result == any gap in @all { gap.start <= end and start <= gap.end }
+
+  next = @all.partition_point(gap => gap.end < start)
+  next < @all.size and @all[next].start <= end
+}

@@ -55,7 +55,7 @@ fn read_trace(file: cli.FileOrDash, take set: TaskSet) -> Recording {
 
 fn run(options: Options) {
   recording = read_trace(options.trace, read_tasks(options.tasks))
-  io.with_stdout(print => print(report.processor_time(recording))) catch e {
+  io.with_stdout(print => print(report.full_report(recording))) catch e {
     fail Stop { exit_code: lost_output, message: "the output is incomplete: {e}" }
   }
 }

@@ -27,6 +27,29 @@ test "every tick is in the processor's time" with scenarios {
   })
 }
 
+test "each task's activations are counted by verdict" with scenarios {
+  with_tool(() => {
+    trace = """
+      0 switch pitch
+      0 release pitch 1
+      10 finish pitch 1
+      50 release pitch 2
+      55 gap
+      200 state open pitch 5
+      200 resume pitch
+      245 finish pitch 5
+      """
+
+    expect run_command("tasks -", input: trace).stdout.contains("""
+      DEADLINES
+        task   priority  deadline  met  missed  unknown  unseen  worst
+        pitch        30        40    1       1        1       2    45+
+        log           1       900    0       0        0       0      -
+
+      """)
+  })
+}
+
 test "a bad trace is named, with the line, and nothing is reported" with scenarios {
   with_tool(() => {
     write_file("backward", "# bench 4\n9 switch log\n8 end\n")

@@ -1,10 +1,11 @@
 // Replays a trace's events in order, and refuses any that contradicts those before it.
-import ./activations { Ledger }
+import ./activations { Activation, Ledger }
 import ./events { Event, Fact }
 import ./gaps { Gap, Gaps }
 import ./processor { Processor }
 import ./syntax { Tick, refuse }
 import ./task_set { TaskId, TaskSet }
+import ./verdicts { Verdict }
 
 // All that a trace shows. It covers the ticks in `start..end`.
 pub data Recording {
@@ -14,6 +15,10 @@ pub data Recording {
   end: Tick = 0,
   processor: Processor = Processor(),
   gaps: Gaps = Gaps(),
+}
+
+pub fn Recording.verdict(self, task: TaskId, activation: Activation) -> Verdict {
+  verdicts.verdict(activation, @set.tasks[task].deadline, @gaps)
 }
 
 type Phase =

@@ -1,9 +1,17 @@
 // The report that a reviewer reads.
-import unicode
+import unicode { Align }
+import ./activations { Activation }
 import ./processor { InterruptId, Owner }
 import ./replay { Recording }
+import ./task_set { TaskId }
+import ./verdicts { Verdict }
 
-pub fn processor_time(recording: Recording) -> Text {
+pub fn full_report(recording: Recording) -> Text {
+  tasks = recording.set.most_urgent_first()
+  [processor_time(recording), deadlines(recording, tasks)].join("\n")
+}
+
+fn processor_time(recording: Recording) -> Text {
   var owners = recording.set.most_urgent_first().map(id => Owner.task(id))
   for id: InterruptId, _ in recording.processor.interrupt_names { owners.push(:interrupt(id)) }
   owners.extend([Owner.idle, Owner.gap])
@@ -17,6 +25,32 @@ pub fn processor_time(recording: Recording) -> Text {
     + "{ticks(total)}, from {recording.start} to {recording.end}, "
     + "with {recording.gaps.all.size.with_noun("gap", "gaps")}\n"
     + share_table(rows)
+}
+
+fn deadlines(recording: Recording, tasks: [TaskId]) -> Text {
+  var rows: List<List<Text>> = [
+    ["", "task", "priority", "deadline", "met", "missed", "unknown", "unseen", "worst"],
+  ]
+
+  for id in tasks {
+    task = recording.set.tasks[id]
+    ledger = recording.ledgers[id]
+    verdicts = ledger.closed.map(activation => recording.verdict(id, activation))
+    counts = Verdict.all.map(verdict => "{verdicts.count(each => each == verdict)}")
+    worst = ledger.closed.max_by(each => each.response()).map(each => response_text(each)) else "-"
+    rows.push(
+      ["", task.name, "{task.priority}", "{task.deadline}"]
+        + counts
+        + ["{ledger.unseen_count()}", worst]
+    )
+  }
+
+  "DEADLINES\n" + unicode.format_table(rows, [Align.left, Align.left] + List.filled(7, Align.right))
+}
+
+// A + marks a response that may be longer than the trace shows.
+fn response_text(activation: Activation) -> Text {
+  "{activation.response()}{if activation.is_whole() { "" } else { "+" }}"
 }
 
 fn owner_name(recording: Recording, owner: Owner) -> Text {
