@@ -8,13 +8,20 @@ pub type Event =
   | switch(TaskId?)  // With no task, the processor goes idle.
   | enter(interrupt: Str)
   | exit(interrupt: Str)
+  | lock_call(call: LockCall, task: TaskId, lock: Str)
   | gap
   | state(Fact)
   | resume(TaskId?)
   | end
 
+pub type LockCall = lock | unlock | wait | timeout
+
 // What the recorder found to be so when it came back from a gap.
-pub type Fact = open(task: TaskId, number: Tick) | inside(interrupt: Str)
+pub type Fact =
+  | open(task: TaskId, number: Tick)
+  | holds(task: TaskId, lock: Str)
+  | waits(task: TaskId, lock: Str)
+  | inside(interrupt: Str)
 
 // Returns none for a line that's blank or only a comment.
 pub fn parse_line(line: [u8], set: TaskSet) -> (Tick, Event)? {
@@ -28,8 +35,12 @@ pub fn parse_line(line: [u8], set: TaskSet) -> (Tick, Event)? {
     ["switch", task] => :switch(parse_task_or_idle(task, set))
     ["enter", interrupt] => :enter(parse_name(interrupt))
     ["exit", interrupt] => :exit(parse_name(interrupt))
+    [verb, task, lock] if LockCall.from_name(verb) is some(call) =>
+      :lock_call(call, parse_task(task, set), parse_name(lock))
     ["gap"] => :gap
     ["state", "open", task, number] => :state(:open(parse_task(task, set), parse_number(number)))
+    ["state", "holds", task, lock] => :state(:holds(parse_task(task, set), parse_name(lock)))
+    ["state", "waits", task, lock] => :state(:waits(parse_task(task, set), parse_name(lock)))
     ["state", "inside", interrupt] => :state(:inside(parse_name(interrupt)))
     ["resume", task] => :resume(parse_task_or_idle(task, set))
     ["end"] => :end
@@ -53,8 +64,10 @@ fn advice(verb: Str) -> Text {
     "release" | "finish" => "expected TICK {verb} TASK NUMBER"
     "switch" | "resume" => "expected TICK {verb} TASK, or TICK {verb} idle"
     "enter" | "exit" => "expected TICK {verb} INTERRUPT"
+    "lock" | "unlock" | "wait" | "timeout" => "expected TICK {verb} TASK LOCK"
     "gap" | "end" => "expected nothing after {verb}"
-    "state" => "expected TICK state, then open TASK NUMBER or inside INTERRUPT"
+    "state" =>
+      "expected open TASK NUMBER, holds TASK LOCK, waits TASK LOCK or inside INTERRUPT after state"
     else => "'{verb}' isn't an event"
   }
 }

@@ -1,7 +1,8 @@
 // Replays a trace's events in order, and refuses any that contradicts those before it.
 import ./activations { Activation, Ledger }
-import ./events { Event, Fact }
+import ./events { Event, Fact, LockCall }
 import ./gaps { Gap, Gaps }
+import ./locks { LockId, Locks }
 import ./processor { Processor }
 import ./syntax { Tick, refuse }
 import ./task_set { TaskId, TaskSet }
@@ -11,6 +12,7 @@ import ./verdicts { Verdict }
 pub data Recording {
   set: TaskSet,
   ledgers: SideTable<TaskId, Ledger>,
+  locks: Locks,
   start: Tick = 0,
   end: Tick = 0,
   processor: Processor = Processor(),
@@ -32,7 +34,7 @@ pub type Replay { recording: Recording, phase: Phase = :not_started }
 
 pub fn Replay.new(take set: TaskSet) -> Replay {
   ledgers = SideTable<TaskId, Ledger>.filled_by(set.tasks, task => Ledger(task.name))
-  Replay { recording: Recording { set, ledgers } }
+  Replay { recording: Recording { locks: Locks(set), set, ledgers } }
 }
 
 pub fn Replay.add_line(edit self, line: [u8]) {
@@ -73,15 +75,44 @@ fn Replay.apply(edit self, tick: Tick, event: Event) {
   match event {
     :release(task, number) => @recording.ledgers[task].release(tick, number)
     :finish(task, number) => {
-      @check_running(task)
+      @check_can_act(task)
       @recording.ledgers[task].finish(tick, number)
     }
     :switch(task) => @recording.processor.switch(tick, task)
     :enter(interrupt) => @recording.processor.enter(tick, interrupt)
     :exit(interrupt) => @recording.processor.exit(tick, interrupt)
+    :lock_call(call, task, lock) => @apply_lock_call(tick, call, task, @recording.locks.named(lock))
     :gap => @begin_gap(tick)
     :state(_) | :resume(_) => refuse("there is no gap to resume from")
     :end => @end(tick)
+  }
+}
+
+fn Replay.apply_lock_call(edit self, tick: Tick, call: LockCall, task: TaskId, lock: LockId) {
+  match call {
+    :lock => {
+      // A waiter needn't be running, since the kernel may hand it the lock.
+      if @recording.locks.is_waiting_for(task, lock) {
+        @recording.locks.end_wait(@recording.set, tick, task, lock)
+      } else {
+        @check_can_act(task)
+      }
+
+      @recording.locks.acquire(@recording.set, tick, task, lock)
+    }
+    :unlock => {
+      @check_can_act(task)
+      @recording.locks.unlock(@recording.set, tick, task, lock)
+    }
+    :wait => {
+      @check_running(task)
+      if @recording.locks.is_free(lock) {
+        refuse("{@recording.locks.names[lock]} is free, so there is nothing to wait for")
+      }
+
+      @recording.locks.wait(@recording.set, tick, task, lock)
+    }
+    :timeout => @recording.locks.end_wait(@recording.set, tick, task, lock)
   }
 }
 
@@ -97,12 +128,16 @@ fn Replay.apply_in_gap(edit self, start: Tick, tick: Tick, event: Event) {
 // Anything may happen in a gap, so nothing is carried across one unless it's stated again.
 fn Replay.begin_gap(edit self, tick: Tick) {
   @recording.processor.begin_gap(tick)
+  @recording.locks.begin_gap(tick)
   @phase = :in_gap(tick)
 }
 
 fn Replay.restate(edit self, gap_start: Tick, tick: Tick, fact: Fact) {
+  edit locks = @recording.locks
   match fact {
     :open(task, number) => @recording.ledgers[task].restate(gap_start, tick, number)
+    :holds(task, lock) => locks.acquire(@recording.set, tick, task, locks.named(lock))
+    :waits(task, lock) => locks.wait(@recording.set, tick, task, locks.named(lock))
     :inside(interrupt) => @recording.processor.enter(tick, interrupt)
   }
 
@@ -127,4 +162,9 @@ fn Replay.check_running(self, task: TaskId) {
   if @recording.processor.owners.latest() != :task(task) {
     refuse("{@recording.set.tasks[task].name} isn't running")
   }
+}
+
+fn Replay.check_can_act(self, task: TaskId) {
+  @check_running(task)
+  @recording.locks.check_not_waiting(@recording.set, task)
 }

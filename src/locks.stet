@@ -1,0 +1,86 @@
+// Who held each lock at each tick, and who waited for it.
+import ./history { History }
+import ./syntax { Tick, refuse }
+import ./task_set { TaskId, TaskSet }
+
+pub type LockId = index of Locks.names
+
+pub type Locks {
+  pub readonly names: List<Text> = [],
+  ids: Map<Text, LockId> = Map(),
+  pub readonly holder: SideTable<LockId, History<TaskId?>> = SideTable.new(),
+  pub readonly wanted: SideTable<TaskId, History<LockId?>>,
+  pub readonly held: SideTable<TaskId, History<List<LockId>>>,  // in the order they were taken
+}
+
+pub fn Locks.new(set: TaskSet) -> Locks {
+  Locks {
+    wanted: SideTable.filled(set.tasks, History<LockId?>.new(none)),
+    held: SideTable.filled(set.tasks, History(List<LockId>())),
+  }
+}
+
+// Returns the id of the lock with this name. A lock exists from the first time that it's named.
+pub fn Locks.named(edit self, name: Str) -> LockId {
+  if @ids.get(name) is some(id) { return id }
+  id = LockId(@names.size)
+  @names.push(name)
+  @ids[name] = id
+  @holder.push(History<TaskId?>.new(none))
+  id
+}
+
+pub fn Locks.is_free(self, lock: LockId) -> Bool { @holder[lock].latest() is none }
+
+pub fn Locks.is_waiting_for(self, task: TaskId, lock: LockId) -> Bool {
+  @wanted[task].latest() == lock
+}
+
+pub fn Locks.acquire(edit self, set: TaskSet, tick: Tick, task: TaskId, lock: LockId) {
+  if @holder[lock].latest() is some(holder) {
+    refuse("{@names[lock]} is held by {set.tasks[holder].name}")
+  }
+
+  @holder[lock].set(tick, task)
+  @held[task].set(tick, @held[task].latest() + [lock])
+}
+
+// Locks may be unlocked in any order.
+pub fn Locks.unlock(edit self, set: TaskSet, tick: Tick, task: TaskId, lock: LockId) {
+  if @holder[lock].latest() != task { refuse("{set.tasks[task].name} doesn't hold {@names[lock]}") }
+  @holder[lock].set(tick, none)
+  @held[task].set(tick, @held[task].latest().filter(each => each != lock))
+}
+
+// A task that was woken, and finds that the lock has been taken again, may repeat its wait.
+pub fn Locks.wait(edit self, set: TaskSet, tick: Tick, task: TaskId, lock: LockId) {
+  if @is_waiting_for(task, lock) { return }
+  @check_not_waiting(set, task)
+  @wanted[task].set(tick, lock)
+}
+
+pub fn Locks.end_wait(edit self, set: TaskSet, tick: Tick, task: TaskId, lock: LockId) {
+  if not @is_waiting_for(task, lock) {
+    refuse("{set.tasks[task].name} isn't waiting for {@names[lock]}")
+  }
+
+  @wanted[task].set(tick, none)
+}
+
+pub fn Locks.check_not_waiting(self, set: TaskSet, task: TaskId) {
+  if @wanted[task].latest() is some(lock) {
+    refuse("{set.tasks[task].name} is still waiting for {@names[lock]}")
+  }
+}
+
+// Forgets every hold and every wait.
+pub fn Locks.begin_gap(edit self, tick: Tick) {
+  for edit wanted in @wanted.items {
+    if wanted.latest() is not none { wanted.set(tick, none) }
+  }
+
+  for edit held in @held.items {
+    for lock in held.latest() { @holder[lock].set(tick, none) }
+    if not held.latest().is_empty() { held.set(tick, []) }
+  }
+}
