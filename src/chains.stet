@@ -1,0 +1,68 @@
+// Follows a wait through whoever holds the needed lock, and whoever that task waits for in turn.
+import ./locks { LockId, Locks }
+import ./processor { Owner }
+import ./syntax { Tick }
+import ./task_set { TaskId }
+
+pub data Link { lock: LockId, holder: TaskId }
+
+pub data Chain {
+  links: List<Link>,  // This is empty if the task isn't blocked.
+  is_deadlock: Bool,  // The last holder is already in the chain, or is the task itself.
+  end: Tick,          // The chain stays the same until this tick.
+}
+
+// The lock that stops `task` at `tick`. A task isn't stopped by a lock that has come free.
+pub spec fn blocker(locks: Locks, task: TaskId, tick: Tick) -> Link? {
+  lock = try (try locks.wanted.get(task)).at(tick)
+  Link { lock, holder: try (try locks.holder.get(lock)).at(tick) }
+}
+
+// The task that's reached by following the first `count` links.
+pub spec fn reached(task: TaskId, links: [Link], count: Int) -> TaskId {
+  if 0 < count <= links.size { links[count - 1].holder } else { task }
+}
+
+// Whether each link is what stops the task before it.
+pub spec fn is_chain(locks: Locks, task: TaskId, links: [Link], tick: Tick) -> Bool {
+  every i, link in links { blocker(locks, reached(task, links, i), tick) == link }
+}
+
+// Returns the chain that `task` is behind at `start`. `owner` has the processor until `limit`.
+pub fn follow(locks: Locks, task: TaskId, owner: Owner, start: Tick, limit: Tick) -> Chain {
+  require start < limit
+  claim start < result.end <= limit
+  claim every tick in start..result.end { is_chain(locks, task, result.links, tick) }
+
+  // The chain is followed all the way: to a task that runs, one that's free to, or a circle.
+  claim every tick in start..result.end {
+    last = reached(task, result.links, result.links.size)
+    result.is_deadlock or owner == :task(last) or blocker(locks, last, tick) is none
+  }
+
+  claim if result.is_deadlock {
+    any i in 0..result.links.size {
+      reached(task, result.links, i) == reached(task, result.links, result.links.size)
+    }
+  }
+
+  var links = List<Link>(), waiter = task, end = limit
+  while owner != :task(waiter) {
+    invariant start < end <= limit and waiter == reached(task, links, links.size)
+    invariant every tick in start..end { is_chain(locks, task, links, tick) }
+
+    wanted = locks.wanted[waiter].stretch(start, end)
+    end = wanted.end
+    lock = wanted.value else break
+    held = locks.holder[lock].stretch(start, end)
+    end = held.end
+    holder = held.value else break
+
+    is_deadlock = holder == task or links.any(link => link.holder == holder)
+    links.push(Link { lock, holder })
+    if is_deadlock { return Chain { links, is_deadlock, end } }
+    waiter = holder
+  }
+
+  Chain { links, is_deadlock: false, end }
+}
