@@ -41,3 +41,8 @@ pub fn TaskSet.find(self, name: Str) -> TaskId? { @ids.get(name) }
 pub fn TaskSet.most_urgent_first(self) -> List<TaskId> {
   List.filled_by(@tasks.size, at => TaskId(at)).sorted_by(id => -@tasks[id].priority)
 }
+
+// This goes by the task file, whatever priority a task has inherited from a lock.
+pub fn TaskSet.is_less_urgent(self, task: TaskId, than: TaskId) -> Bool {
+  @tasks[task].priority < @tasks[than].priority
+}

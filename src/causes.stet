@@ -1,0 +1,136 @@
+// Why an activation was, or wasn't, running at each of its ticks.
+import ./activations { Activation }
+import ./chains { Link, is_chain }
+import ./locks { LockId }
+import ./processor { InterruptId, Owner, count_stretch, ticks_owned }
+import ./replay { Recording }
+import ./syntax { Tick }
+import ./task_set { TaskId }
+
+pub type Cause =
+  | running
+  | earlier_activation  // The task ran, but for an earlier activation.
+  | preempted(by: TaskId)  // It was ready, and a task at least as urgent ran.
+  | passed_over(by: TaskId, holding: List<LockId>)  // It was ready, and a less urgent task ran.
+  | interrupted(by: InterruptId)
+  | idle  // It was ready, and nothing ran.
+  | blocked(chain: List<Link>, meanwhile: Owner)
+  | deadlocked(chain: List<Link>)
+  | gap
+
+// The ticks in `start..end`, which have one cause.
+pub data Step { start: Tick, end: Tick, cause: Cause }
+
+// Whether the recording bears out that `cause` applied to `task` at `tick`.
+pub spec fn is_true_of(recording: Recording, task: TaskId, cause: Cause, tick: Tick) -> Bool {
+  owner = recording.processor.owners.at(tick)
+  is_ready = chains.blocker(recording.locks, task, tick) is none
+  match cause {
+    :running | :earlier_activation => owner == :task(task)
+    :preempted(by) =>
+      is_ready and owner == :task(by) and by != task and not is_less_urgent(recording, by, task)
+    :passed_over(by, holding) => is_ready
+      and owner == :task(by)
+      and is_less_urgent(recording, by, task)
+      and recording.locks.held.get(by) is some(held)
+      and held.at(tick) == holding
+    :interrupted(by) => is_ready and owner == :interrupt(by)
+    :idle => is_ready and owner == :idle
+    :blocked(chain, meanwhile) => not chain.is_empty()
+      and is_chain(recording.locks, task, chain, tick)
+      and owner == meanwhile
+      and owner != :task(task)
+    :deadlocked(chain) =>
+      not chain.is_empty() and is_chain(recording.locks, task, chain, tick) and owner != :task(task)
+    :gap => owner == :gap
+  }
+}
+
+pub spec fn is_less_urgent(recording: Recording, task: TaskId, than: TaskId) -> Bool {
+  recording.set.tasks.get(Int(task)) is some(a)
+    and recording.set.tasks.get(Int(than)) is some(b)
+    and a.priority < b.priority
+}
+
+// Returns what a task with an open activation is doing from `start` on. It doesn't tell the task's
+// activations apart, so it calls all of the task's own ticks `running`.
+pub fn task_step(recording: Recording, task: TaskId, start: Tick, limit: Tick) -> Step {
+  require start < limit
+  claim result.start == start and start < result.end <= limit
+  claim result.cause is not :earlier_activation
+  claim every tick in start..result.end { is_true_of(recording, task, result.cause, tick) }
+  claim every tick in start..result.end {
+    recording.processor.owners.at(tick) == recording.processor.owners.at(start)
+  }
+
+  claim (result.cause is :running) == (recording.processor.owners.at(start) == :task(task))
+
+  stretch = recording.processor.owners.stretch(start, limit)
+  owner = stretch.value
+  if owner == :task(task) { return Step { start, end: stretch.end, cause: :running } }
+
+  chain = chains.follow(recording.locks, task, owner, start, stretch.end)
+  var end = chain.end
+  cause: Cause = match owner {
+    :gap => :gap
+    _ if chain.is_deadlock => :deadlocked(take chain.links)
+    _ if not chain.links.is_empty() => :blocked(take chain.links, owner)
+    :task(other) if recording.set.is_less_urgent(other, than: task) => {
+      held = recording.locks.held[other].stretch(start, end)
+      end = held.end
+      :passed_over(other, held.value)
+    }
+    :task(other) => :preempted(other)
+    :interrupt(interrupt) => :interrupted(interrupt)
+    :idle => :idle
+  }
+
+  Step { start, end, cause }
+}
+
+// Returns the step of an activation that begins at `start`.
+pub fn activation_step(
+  recording: Recording,
+  task: TaskId,
+  activation: Activation,
+  start: Tick,
+) -> Step {
+  require start < activation.end
+  claim result.start == start and start < result.end <= activation.end
+  claim every tick in start..result.end { is_true_of(recording, task, result.cause, tick) }
+
+  if start >= activation.turn { return task_step(recording, task, start, activation.end) }
+  var step = task_step(recording, task, start, activation.turn)
+  if step.cause is :running { step.cause = :earlier_activation }
+  step
+}
+
+// Returns how many of an activation's ticks had each cause, in the order that they first came up.
+pub fn shares(recording: Recording, task: TaskId, activation: Activation) -> Map<Cause, Int> {
+  // The running and waiting ticks add up to the response time.
+  claim result.values().sum() == activation.end - activation.release
+  claim every _, ticks in result { ticks > 0 }
+
+  // It ran for exactly the ticks that its task had the processor, once it was its turn.
+  claim (result.get(:running) else 0)
+    == ticks_owned(recording.processor.owners, :task(task), activation.turn, activation.end)
+
+  var ticks = Map<Cause, Int>(), tick = activation.release
+  while tick < activation.end {
+    invariant activation.release <= tick <= activation.end
+    invariant ticks.values().sum() == tick - activation.release
+    invariant every _, count in ticks { count > 0 }
+    invariant (ticks.get(:running) else 0)
+      == ticks_owned(recording.processor.owners, :task(task), activation.turn, tick)
+
+    step = activation_step(recording, task, activation, tick)
+    if tick >= activation.turn {
+      proof count_stretch(recording.processor.owners, :task(task), activation.turn, tick, step.end)
+    }
+
+    ticks.get_or_insert(step.cause, 0) += step.end - tick
+    tick = step.end
+  }
+
+  ticks
+}
