@@ -11,6 +11,7 @@ import ./task_set { TaskSet }
 data Options {
   tasks: cli.File,        // each task's priority and deadline
   trace: cli.FileOrDash,  // the events, or - for standard input
+  worst: Size = 1,        // explain the N longest responses of each task
 }
 
 Options is cli.Cli { tasks as "TASKS", trace as "TRACE" }
@@ -55,7 +56,12 @@ fn read_trace(file: cli.FileOrDash, take set: TaskSet) -> Recording {
 
 fn run(options: Options) {
   recording = read_trace(options.trace, read_tasks(options.tasks))
-  io.with_stdout(print => print(report.full_report(recording))) catch e {
+  contents = report.Contents {
+    tasks: recording.set.most_urgent_first(),
+    worst_count: options.worst,
+  }
+
+  io.with_stdout(print => report.write(recording, contents, print)) catch e {
     fail Stop { exit_code: lost_output, message: "the output is incomplete: {e}" }
   }
 }

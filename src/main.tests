@@ -50,6 +50,33 @@ test "each task's activations are counted by verdict" with scenarios {
   })
 }
 
+const three_activations = """
+  0 switch pitch
+  0 release pitch 1
+  10 finish pitch 1
+  50 release pitch 2
+  95 finish pitch 2
+  100 release pitch 3
+  120 finish pitch 3
+  """
+
+// Returns the first line of each case that the report explains.
+fn case_titles(arguments: Str) -> List<Text> {
+  report = run_command(arguments, input: three_activations).stdout
+  report.lines().filter(line => line.starts_with("pitch #")).map(line => "{line}")
+}
+
+test "--worst says how many cases to explain" with scenarios {
+  with_tool(() => {
+    missed = "pitch #2: missed its deadline of 40, by 5"
+    expect case_titles("tasks -") == [missed]
+    expect case_titles("tasks - --worst 2")
+      == [missed, "pitch #3: met its deadline of 40, with 20 to spare"]
+    expect case_titles("tasks - --worst 0").is_empty()
+    expect run_command("tasks - --worst -1").exit_code == 2
+  })
+}
+
 test "a bad trace is named, with the line, and nothing is reported" with scenarios {
   with_tool(() => {
     write_file("backward", "# bench 4\n9 switch log\n8 end\n")

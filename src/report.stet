@@ -1,14 +1,22 @@
 // The report that a reviewer reads.
 import unicode { Align }
-import ./activations { Activation }
+import ./cases
 import ./processor { InterruptId, Owner }
 import ./replay { Recording }
 import ./task_set { TaskId }
 import ./verdicts { Verdict }
+import ./wording { owner_name, response_text, share_table, ticks }
 
-pub fn full_report(recording: Recording) -> Text {
-  tasks = recording.set.most_urgent_first()
-  [processor_time(recording), deadlines(recording, tasks)].join("\n")
+// What to put in the report.
+pub data Contents {
+  tasks: List<TaskId>,
+  worst_count: Size,  // for each task
+}
+
+pub fn write<E>(recording: Recording, contents: Contents, print: fn([u8]) fails E) {
+  print(processor_time(recording))
+  print("\n{deadlines(recording, contents.tasks)}")
+  if contents.worst_count > 0 { write_worst_cases(recording, contents, print) }
 }
 
 fn processor_time(recording: Recording) -> Text {
@@ -18,13 +26,13 @@ fn processor_time(recording: Recording) -> Text {
 
   usage = processor.usage(recording.processor.owners, recording.start, recording.end)
   total = recording.end - recording.start
-  rows =
-    owners.map(owner => share_row(usage.get(owner) else 0, total, owner_name(recording, owner)))
-
   "PROCESSOR TIME\n"
     + "{ticks(total)}, from {recording.start} to {recording.end}, "
     + "with {recording.gaps.all.size.with_noun("gap", "gaps")}\n"
-    + share_table(rows)
+    + share_table(
+      owners.map(owner => (usage.get(owner) else 0, owner_name(recording, owner))),
+      total,
+    )
 }
 
 fn deadlines(recording: Recording, tasks: [TaskId]) -> Text {
@@ -48,28 +56,12 @@ fn deadlines(recording: Recording, tasks: [TaskId]) -> Text {
   "DEADLINES\n" + unicode.format_table(rows, [Align.left, Align.left] + List.filled(7, Align.right))
 }
 
-// A + marks a response that may be longer than the trace shows.
-fn response_text(activation: Activation) -> Text {
-  "{activation.response()}{if activation.is_whole() { "" } else { "+" }}"
-}
-
-fn owner_name(recording: Recording, owner: Owner) -> Text {
-  match owner {
-    :task(id) => "task {recording.set.tasks[id].name}"
-    :interrupt(id) => "interrupt {recording.processor.interrupt_names[id]}"
-    :idle => "idle"
-    :gap => "trace gap"
+fn write_worst_cases<E>(recording: Recording, contents: Contents, print: fn([u8]) fails E) {
+  print("\nWORST CASES")
+  if contents.tasks.all(task => recording.ledgers[task].closed.is_empty()) { print("\nnone\n") }
+  for task in contents.tasks {
+    for activation in cases.worst(recording.ledgers[task].closed, contents.worst_count) {
+      print("\n{cases.explain(recording, task, activation)}")
+    }
   }
 }
-
-fn ticks(count: Int) -> Text {
-  if count == 1 { "1 tick" } else { "{count} ticks" }
-}
-
-// The empty first cell indents the row.
-fn share_row(part: Int, total: Int, take label: Text) -> List<Text> {
-  percent = if total == 0 { "-" } else { "{(100.0 * F64(part) / F64(total)).to_fixed(1)}%" }
-  ["", "{part}", percent, label]
-}
-
-fn share_table(rows: [List<Text>]) -> Text { unicode.format_table(rows, [:left, :right, :right]) }

@@ -1,0 +1,54 @@
+// Picks the worst activations, and explains each.
+import ./activations { Activation }
+import ./causes
+import ./replay { Recording }
+import ./task_set { TaskId }
+import ./wording { cause_table, response_text, task_name }
+
+// Returns the `count` activations with the longest responses. Of equal ones, the earliest is first.
+pub fn worst(activations: [Activation], count: Size) -> List<Activation> {
+  var ranked = copy activations
+  ranked.sort_by_int(each => -each.response())
+  ranked.truncate(count)
+  ranked
+}
+
+pub fn explain(recording: Recording, task: TaskId, activation: Activation) -> Text {
+  shares = causes.shares(recording, task, activation)
+  running = shares.get(:running) else 0
+  "{task_name(recording, task)} #{activation.number}: {verdict_text(recording, task, activation)}\n"
+    + "  {period_text(activation)}\n"
+    + "  response {response_text(activation)} = {running} running + {activation.response() - running} waiting\n"
+    + cause_table(recording, task, shares)
+}
+
+fn verdict_text(recording: Recording, task: TaskId, activation: Activation) -> Text {
+  deadline = recording.set.tasks[task].deadline
+  match recording.verdict(task, activation) {
+    :met => "met its deadline of {deadline}, with {deadline - activation.response()} to spare"
+    :missed => {
+      at_least = if activation.is_whole() { "" } else { "at least " }
+      "missed its deadline of {deadline}, by {at_least}{activation.response() - deadline}"
+    }
+    :unknown if recording.gaps.touch(activation.release, activation.end) =>
+      "unknown, since it touches a trace gap"
+    :unknown => "unknown, since the trace ends first"
+  }
+}
+
+fn period_text(activation: Activation) -> Text {
+  start = if activation.saw_release { "released at" } else { "released in the gap that ends at" }
+  end = match activation.ending {
+    :finished => "finished at"
+    :lost => "lost in the gap that starts at"
+    :cut_off => "still open when the trace ends at"
+  }
+
+  overlap = if activation.turn == activation.release {
+    ""
+  } else {
+    ", queued until {activation.turn}"
+  }
+
+  "{start} {activation.release}{overlap}, {end} {activation.end}"
+}

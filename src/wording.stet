@@ -1,0 +1,88 @@
+// The words and tables that the report's sections share.
+import unicode
+import ./activations { Activation }
+import ./causes { Cause }
+import ./chains { Link }
+import ./locks { LockId }
+import ./processor { Owner }
+import ./replay { Recording }
+import ./task_set { TaskId }
+
+pub fn ticks(count: Int) -> Text {
+  if count == 1 { "1 tick" } else { "{count} ticks" }
+}
+
+// A + marks a response that may be longer than the trace shows.
+pub fn response_text(activation: Activation) -> Text {
+  "{activation.response()}{if activation.is_whole() { "" } else { "+" }}"
+}
+
+pub fn task_name(recording: Recording, task: TaskId) -> Str { recording.set.tasks[task].name }
+
+pub fn owner_name(recording: Recording, owner: Owner) -> Text {
+  match owner {
+    :task(id) => "task {task_name(recording, id)}"
+    :interrupt(id) => "interrupt {recording.processor.interrupt_names[id]}"
+    :idle => "idle"
+    :gap => "trace gap"
+  }
+}
+
+pub fn cause_text(recording: Recording, task: TaskId, cause: Cause) -> Text {
+  match cause {
+    :running => "running"
+    :earlier_activation => "behind its own earlier activation"
+    :preempted(by) if recording.set.is_less_urgent(task, than: by) =>
+      "preempted by {task_name(recording, by)}"
+    :preempted(by) => "behind {task_name(recording, by)}, of equal priority"
+    :passed_over(by, holding) =>
+      "ready, but less urgent {task_name(recording, by)} ran{holding_text(recording, holding)}"
+    :interrupted(by) => "interrupted by {recording.processor.interrupt_names[by]}"
+    :idle => "ready, but the processor was idle"
+    :blocked(chain, meanwhile) =>
+      "{chain_text(recording, chain)}; {meanwhile_text(recording, chain, meanwhile)}"
+    :deadlocked(chain) => "{chain_text(recording, chain)}; deadlock"
+    :gap => "unknown, in a trace gap"
+  }
+}
+
+fn holding_text(recording: Recording, locks: [LockId]) -> Text {
+  if locks.is_empty() { return "" }
+  ", holding {locks.map(lock => recording.locks.names[lock]).join(" and ")}"
+}
+
+fn chain_text(recording: Recording, chain: [Link]) -> Text {
+  links = chain.map(link => {
+    "needs {recording.locks.names[link.lock]}, held by {task_name(recording, link.holder)}"
+  })
+
+  links.join(", which ")
+}
+
+// A task that isn't the chain's last holder does nothing to end the wait.
+fn meanwhile_text(recording: Recording, chain: [Link], owner: Owner) -> Text {
+  match owner {
+    :task(id) if chain.last()?.holder == id => "{task_name(recording, id)} ran"
+    :task(id) => "{task_name(recording, id)} ran instead"
+    :interrupt(_) => "{owner_name(recording, owner)} ran"
+    :idle => "nothing ran"
+    :gap => panic("a task isn't known to be blocked in a gap")
+  }
+}
+
+// Lays out parts of a total, each with its percentage and its label.
+pub fn share_table(shares: [(Int, Text)], total: Int) -> Text {
+  rows = shares.map(((part, label)) => {
+    percent = if total == 0 { "-" } else { "{(100.0 * F64(part) / F64(total)).to_fixed(1)}%" }
+    row: List<Text> = ["", "{part}", percent, label]  // The empty cell indents the row.
+    row
+  })
+
+  unicode.format_table(rows, [:left, :right, :right])
+}
+
+// The largest share comes first.
+pub fn cause_table(recording: Recording, task: TaskId, shares: Map<Cause, Int>) -> Text {
+  rows = shares.map((cause, count) => (count, cause_text(recording, task, cause)))
+  share_table(rows.sorted_by(row => -row.0), shares.values().sum())
+}
