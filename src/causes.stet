@@ -88,19 +88,20 @@ pub fn task_step(recording: Recording, task: TaskId, start: Tick, limit: Tick) -
   Step { start, end, cause }
 }
 
-// Returns the step of an activation that begins at `start`.
+// Like `task_step`, for an activation whose turn comes at `turn`.
 pub fn activation_step(
   recording: Recording,
   task: TaskId,
-  activation: Activation,
+  turn: Tick,
   start: Tick,
+  limit: Tick,
 ) -> Step {
-  require start < activation.end
-  claim result.start == start and start < result.end <= activation.end
+  require start < limit, turn <= limit
+  claim result.start == start and start < result.end <= limit
   claim every tick in start..result.end { is_true_of(recording, task, result.cause, tick) }
 
-  if start >= activation.turn { return task_step(recording, task, start, activation.end) }
-  var step = task_step(recording, task, start, activation.turn)
+  if start >= turn { return task_step(recording, task, start, limit) }
+  var step = task_step(recording, task, start, turn)
   if step.cause is :running { step.cause = :earlier_activation }
   step
 }
@@ -115,17 +116,33 @@ pub fn shares(recording: Recording, task: TaskId, activation: Activation) -> Map
   claim (result.get(:running) else 0)
     == ticks_owned(recording.processor.owners, :task(task), activation.turn, activation.end)
 
-  var ticks = Map<Cause, Int>(), tick = activation.release
-  while tick < activation.end {
-    invariant activation.release <= tick <= activation.end
-    invariant ticks.values().sum() == tick - activation.release
+  shares_between(recording, task, activation.release, activation.turn, activation.end)
+}
+
+// Like `shares`, for the ticks in `start..end`. Those before `turn` are spent in the queue.
+pub fn shares_between(
+  recording: Recording,
+  task: TaskId,
+  start: Tick,
+  turn: Tick,
+  end: Tick,
+) -> Map<Cause, Int> {
+  require start <= turn <= end
+  claim result.values().sum() == end - start
+  claim every _, ticks in result { ticks > 0 }
+  claim (result.get(:running) else 0)
+    == ticks_owned(recording.processor.owners, :task(task), turn, end)
+
+  var ticks = Map<Cause, Int>(), tick = start
+  while tick < end {
+    invariant start <= tick <= end and ticks.values().sum() == tick - start
     invariant every _, count in ticks { count > 0 }
     invariant (ticks.get(:running) else 0)
-      == ticks_owned(recording.processor.owners, :task(task), activation.turn, tick)
+      == ticks_owned(recording.processor.owners, :task(task), turn, tick)
 
-    step = activation_step(recording, task, activation, tick)
-    if tick >= activation.turn {
-      proof count_stretch(recording.processor.owners, :task(task), activation.turn, tick, step.end)
+    step = activation_step(recording, task, turn, tick, end)
+    if tick >= turn {
+      proof count_stretch(recording.processor.owners, :task(task), turn, tick, step.end)
     }
 
     ticks.get_or_insert(step.cause, 0) += step.end - tick

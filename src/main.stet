@@ -12,6 +12,7 @@ data Options {
   tasks: cli.File,        // each task's priority and deadline
   trace: cli.FileOrDash,  // the events, or - for standard input
   worst: Size = 1,        // explain the N longest responses of each task
+  episodes: Size = 1,     // explain each task's N worst delays by less urgent work
 }
 
 Options is cli.Cli { tasks as "TASKS", trace as "TRACE" }
@@ -59,6 +60,7 @@ fn run(options: Options) {
   contents = report.Contents {
     tasks: recording.set.most_urgent_first(),
     worst_count: options.worst,
+    episode_count: options.episodes,
   }
 
   io.with_stdout(print => report.write(recording, contents, print)) catch e {

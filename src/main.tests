@@ -77,6 +77,43 @@ test "--worst says how many cases to explain" with scenarios {
   })
 }
 
+test "every episode is counted, and --episodes says how many to explain" with scenarios {
+  with_tool(() => {
+    trace = """
+      0 switch log
+      0 lock log bus
+      1 release pitch 1
+      3 switch pitch
+      4 wait pitch bus
+      4 switch log
+      6 enter timer
+      7 exit timer
+      10 end
+      """
+
+    worst = """
+      DELAYS BY LESS URGENT WORK
+        task   episodes  ticks lost  worst
+        pitch         2           7      5
+
+      pitch #1: lost 5 ticks to less urgent work, from 4 to 10
+        5  83.3%  needs bus, held by log; log ran
+        1  16.7%  needs bus, held by log; interrupt timer ran
+
+      """
+
+    second = """
+      pitch #1: lost 2 ticks to less urgent work, from 1 to 3
+        2  100.0%  ready, but less urgent log ran, holding bus
+
+      """
+
+    expect run_command("tasks -", input: trace).stdout.ends_with(worst)
+    expect run_command("tasks - --episodes 9", input: trace).stdout.ends_with("{worst}\n{second}")
+    expect run_command("tasks -", input: three_activations).stdout.ends_with("URGENT WORK\nnone\n")
+  })
+}
+
 test "a bad trace is named, with the line, and nothing is reported" with scenarios {
   with_tool(() => {
     write_file("backward", "# bench 4\n9 switch log\n8 end\n")

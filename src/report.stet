@@ -1,22 +1,25 @@
 // The report that a reviewer reads.
 import unicode { Align }
 import ./cases
+import ./episodes { Episode }
 import ./processor { InterruptId, Owner }
 import ./replay { Recording }
 import ./task_set { TaskId }
 import ./verdicts { Verdict }
-import ./wording { owner_name, response_text, share_table, ticks }
+import ./wording { owner_name, response_text, share_table, task_name, ticks }
 
 // What to put in the report.
 pub data Contents {
   tasks: List<TaskId>,
-  worst_count: Size,  // for each task
+  worst_count: Size,    // for each task
+  episode_count: Size,  // for each task
 }
 
 pub fn write<E>(recording: Recording, contents: Contents, print: fn([u8]) fails E) {
   print(processor_time(recording))
   print("\n{deadlines(recording, contents.tasks)}")
   if contents.worst_count > 0 { write_worst_cases(recording, contents, print) }
+  write_episodes(recording, contents, print)
 }
 
 fn processor_time(recording: Recording) -> Text {
@@ -64,4 +67,22 @@ fn write_worst_cases<E>(recording: Recording, contents: Contents, print: fn([u8]
       print("\n{cases.explain(recording, task, activation)}")
     }
   }
+}
+
+fn write_episodes<E>(recording: Recording, contents: Contents, print: fn([u8]) fails E) {
+  var rows: List<List<Text>> = [["", "task", "episodes", "ticks lost", "worst"]]
+  var shown = List<Episode>()
+  for task in contents.tasks {
+    var found = episodes.find(recording, task)
+    found.sort_by_int(episode => -episode.delay)
+    worst = found.first() else continue
+    lost = found.sum(episode => episode.delay)
+    rows.push(["", task_name(recording, task), "{found.size}", "{lost}", "{worst.delay}"])
+    shown.extend(found.first_items(contents.episode_count))
+  }
+
+  print("\nDELAYS BY LESS URGENT WORK\n")
+  if rows.size == 1 { return print("none\n") }
+  print(unicode.format_table(rows, [:left, :left, :right, :right, :right]))
+  for episode in shown { print("\n{episodes.explain(recording, episode)}") }
 }

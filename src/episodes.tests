@@ -1,0 +1,34 @@
+import ./helpers { high, low, mid, recorded }
+
+// Returns each episode's start, end and delay.
+fn episodes_of(task: TaskId, trace: Str) -> List<(Int, Int, Int)> {
+  find(recorded(trace), task).map(each => (each.start, each.end, each.delay))
+}
+
+// From 2, mid waits for a, which low holds.
+const blocked =
+  "0 switch low; 0 lock low a; 1 release mid 1; 1 switch mid; 2 wait mid a; 2 switch low"
+
+test "interrupts and more urgent tasks don't split an episode, or add to its delay" {
+  trace = "{blocked}; 3 enter t; 5 exit t; 6 switch high; 9 switch low; 10 switch peer; 12 end"
+  expect episodes_of(mid, trace) == [(2, 10, 3)]
+}
+
+test "an episode ends when the task runs, or at a gap" {
+  expect episodes_of(mid, "{blocked}; 4 switch mid; 5 switch low; 8 end") == [(2, 4, 2), (5, 8, 3)]
+  expect episodes_of(mid, "{blocked}; 4 gap; 5 state open mid 1; 5 resume low; 8 end")
+    == [(2, 4, 2), (5, 8, 3)]
+}
+
+test "a delay is counted once, however many activations are open" {
+  expect episodes_of(high, "0 switch low; 1 release high 1; 2 release high 2; 5 end") == [(1, 5, 4)]
+}
+
+test "there is no episode without less urgent work in the way" {
+  expect episodes_of(low, "0 release low 1; 0 switch high; 5 end").is_empty()
+  expect episodes_of(mid, "0 release mid 1; 0 switch peer; 2 switch idle; 5 end").is_empty()
+  expect episodes_of(high, "0 switch low; 5 end").is_empty()
+
+  deadlock = "0 release high 1; 0 switch high; 0 lock high a; 0 wait high a; 0 switch low; 5 end"
+  expect episodes_of(high, deadlock).is_empty()
+}
