@@ -2,6 +2,7 @@
 import cli
 import io
 import system
+import ./listing
 import ./replay { Recording, Replay }
 import ./report
 import ./syntax { BadLine }
@@ -13,6 +14,7 @@ data Options {
   trace: cli.FileOrDash,  // the events, or - for standard input
   worst: Size = 1,        // explain the N longest responses of each task
   episodes: Size = 1,     // explain each task's N worst delays by less urgent work
+  list: Bool,             // print every activation as CSV, in place of the report
 }
 
 Options is cli.Cli { tasks as "TASKS", trace as "TRACE" }
@@ -63,7 +65,13 @@ fn run(options: Options) {
     episode_count: options.episodes,
   }
 
-  io.with_stdout(print => report.write(recording, contents, print)) catch e {
+  io.with_stdout(print => {
+    if options.list {
+      listing.write(recording, contents.tasks, print)
+    } else {
+      report.write(recording, contents, print)
+    }
+  }) catch e {
     fail Stop { exit_code: lost_output, message: "the output is incomplete: {e}" }
   }
 }

@@ -114,6 +114,18 @@ test "every episode is counted, and --episodes says how many to explain" with sc
   })
 }
 
+test "--list prints every activation" with scenarios {
+  with_tool(() => {
+    expect run_command("tasks - --list", input: three_activations).stdout == """
+      task,activation,verdict,release,end,response,whole,running,earlier_activation,preempted,interrupted,blocked,passed_over,idle,gap
+      pitch,1,met,0,10,10,true,10,0,0,0,0,0,0,0
+      pitch,2,missed,50,95,45,true,45,0,0,0,0,0,0,0
+      pitch,3,met,100,120,20,true,20,0,0,0,0,0,0,0
+
+      """
+  })
+}
+
 test "a bad trace is named, with the line, and nothing is reported" with scenarios {
   with_tool(() => {
     write_file("backward", "# bench 4\n9 switch log\n8 end\n")

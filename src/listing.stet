@@ -1,0 +1,106 @@
+// Every activation as a row of CSV, with its ticks added up by kind.
+import ./activations { Activation }
+import ./causes { Cause }
+import ./replay { Recording }
+import ./syntax { Tick }
+import ./task_set { TaskId }
+
+data Totals {
+  running: Int = 0,
+  earlier_activation: Int = 0,
+  preempted: Int = 0,
+  interrupted: Int = 0,
+  blocked: Int = 0,
+  passed_over: Int = 0,
+  idle: Int = 0,
+  gap: Int = 0,
+}
+
+spec fn total(totals: Totals) -> Int {
+  totals.running
+    + totals.earlier_activation
+    + totals.preempted
+    + totals.interrupted
+    + totals.blocked
+    + totals.passed_over
+    + totals.idle
+    + totals.gap
+}
+
+fn Totals.add(edit self, cause: Cause, ticks: Int) {
+  claim total(self) == total(old self) + ticks
+
+  match cause {
+    :running => @running += ticks
+    :earlier_activation => @earlier_activation += ticks
+    :preempted(_) => @preempted += ticks
+    :interrupted(_) => @interrupted += ticks
+    :blocked(_, _) | :deadlocked(_) => @blocked += ticks
+    :passed_over(_, _) => @passed_over += ticks
+    :idle => @idle += ticks
+    :gap => @gap += ticks
+  }
+}
+
+// The totals of one task's ticks in `start..end`. The window slides from each activation to the
+// next, since starting afresh would take quadratic time once a task has fallen far behind.
+type Window { start: Tick = 0, end: Tick = 0, totals: Totals = Totals {} }
+  claim @start <= @end and total(@totals) == @end - @start
+
+// Moves the window to `activation`, from the one before it.
+fn Window.slide(take self, recording: Recording, task: TaskId, activation: Activation) -> Window {
+  require @start <= activation.release and activation.turn == max(activation.release, @end)
+
+  // The running and waiting ticks add up to the response time.
+  claim total(result.totals) == activation.end - activation.release
+
+  var totals = Totals {}
+  if activation.release < @end {
+    totals = Totals {
+      ..@totals,
+      running: 0,
+      earlier_activation: @totals.earlier_activation + @totals.running,
+    }
+
+    var tick = @start
+    while tick < activation.release {
+      invariant tick <= activation.release and total(totals) == @end - tick
+
+      step = causes.activation_step(recording, task, activation.release, tick, activation.release)
+      totals.add(step.cause, tick - step.end)
+      tick = step.end
+    }
+  }
+
+  var tick = activation.turn
+  while tick < activation.end {
+    invariant tick <= activation.end and total(totals) == tick - activation.release
+
+    step = causes.task_step(recording, task, tick, activation.end)
+    totals.add(step.cause, step.end - tick)
+    tick = step.end
+  }
+
+  Window { start: activation.release, end: activation.end, totals }
+}
+
+const header = "task,activation,verdict,release,end,response,whole,"
+  + "running,earlier_activation,preempted,interrupted,blocked,passed_over,idle,gap\n"
+
+pub fn write<E>(recording: Recording, tasks: [TaskId], print: fn([u8]) fails E) {
+  print(header)
+  for task in tasks {
+    var window = Window {}
+    for activation in recording.ledgers[task].closed {
+      window = window.slide(recording, task, activation)
+      print(row(recording, task, activation, window.totals))
+    }
+  }
+}
+
+fn row(recording: Recording, task: TaskId, activation: Activation, totals: Totals) -> Text {
+  "{recording.set.tasks[task].name},{activation.number},{recording.verdict(task, activation).name},"
+    + "{activation.release},{activation.end},{activation.response()},{activation.is_whole()},"
+    + "{totals.running},{totals.earlier_activation},{totals.preempted},{totals.interrupted},"
+    + "{totals.blocked},{totals.passed_over},{totals.idle},{totals.gap}\n"
+}
