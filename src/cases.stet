@@ -1,9 +1,10 @@
 // Picks the worst activations, and explains each.
+import unicode
 import ./activations { Activation }
-import ./causes
+import ./causes { Step }
 import ./replay { Recording }
 import ./task_set { TaskId }
-import ./wording { cause_table, response_text, task_name }
+import ./wording { cause_table, cause_text, response_text, task_name }
 
 // Returns the `count` activations with the longest responses. Of equal ones, the earliest is first.
 pub fn worst(activations: [Activation], count: Size) -> List<Activation> {
@@ -51,4 +52,25 @@ fn period_text(activation: Activation) -> Text {
   }
 
   "{start} {activation.release}{overlap}, {end} {activation.end}"
+}
+
+// Lists the activation's ticks in order. Neighboring steps with the same cause share a row.
+pub fn timeline(recording: Recording, task: TaskId, activation: Activation) -> Text {
+  var steps = List<Step>(), tick = activation.release
+  while tick < activation.end {
+    step = causes.activation_step(recording, task, activation.turn, tick, activation.end)
+    tick = step.end
+    if edit steps.last() is some(previous) and previous.cause == step.cause {
+      previous.end = tick
+    } else {
+      steps.push(step)
+    }
+  }
+
+  var rows: List<List<Text>> = [["", "from", "to", "ticks"]]
+  for Step { start, end, cause } in steps {
+    rows.push(["", "{start}", "{end}", "{end - start}", cause_text(recording, task, cause)])
+  }
+
+  unicode.format_table(rows, [:left, :right, :right, :right])
 }

@@ -65,3 +65,18 @@ test "an unknown verdict says why" {
   expect explain_last(high, "0 release high 1")
     .starts_with("high #1: unknown, since the trace ends first")
 }
+
+test "a timeline has a row for each change of cause" {
+  recording = recorded(
+    "0 release mid 1; 0 switch mid; 1 release mid 2; 3 finish mid 1; 4 switch high; 5 switch mid; 5 switch high; 7 switch mid; 12 finish mid 2"
+  )
+
+  expect timeline(recording, mid, recording.ledgers[mid].closed[1]) == """
+      from  to  ticks
+         1   3      2  behind its own earlier activation
+         3   4      1  running
+         4   7      3  preempted by high
+         7  12      5  running
+
+    """
+}

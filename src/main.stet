@@ -2,11 +2,12 @@
 import cli
 import io
 import system
+import ./cases
 import ./listing
 import ./replay { Recording, Replay }
 import ./report
 import ./syntax { BadLine }
-import ./task_set { TaskSet }
+import ./task_set { TaskId, TaskSet }
 
 // Explains the slowest responses in a scheduler trace.
 data Options {
@@ -14,16 +15,20 @@ data Options {
   trace: cli.FileOrDash,  // the events, or - for standard input
   worst: Size = 1,        // explain the N longest responses of each task
   episodes: Size = 1,     // explain each task's N worst delays by less urgent work
+  task: Text?,            // report on this task alone
+  activation: Size?,      // explain only activation N of --task, with its timeline
   list: Bool,             // print every activation as CSV, in place of the report
 }
+  where activation is none or task is not none, "--activation needs --task",
+    activation is none or not list, "--activation and --list can't be used together"
 
-Options is cli.Cli { tasks as "TASKS", trace as "TRACE" }
+Options is cli.Cli { tasks as "TASKS", trace as "TRACE", task as "--task NAME" }
 
 // A run that ends with a message in place of a report.
 data Stop { exit_code: u8, message: Text }
 
 const bad_input: u8 = 1
-const cannot_start: u8 = 2
+const bad_request: u8 = 2
 const lost_output: u8 = 3
 
 // Passes each line of a file, or else of standard input, to `add_line`.
@@ -35,7 +40,7 @@ fn read_lines(path: Path?, name: Str, add_line: fn([u8]) fails BadLine) {
   }) catch e {
     fail match e {
       BadLine(bad) => Stop { exit_code: bad_input, message: "{name}:{line_number}: {bad.reason}" }
-      io.Error(error) => Stop { exit_code: cannot_start, message: "{error}" }
+      io.Error(error) => Stop { exit_code: bad_request, message: "{error}" }
     }
   }
 }
@@ -57,22 +62,46 @@ fn read_trace(file: cli.FileOrDash, take set: TaskSet) -> Recording {
     else fail Stop { exit_code: bad_input, message: "{file.text()}: there are no events" }
 }
 
-fn run(options: Options) {
-  recording = read_trace(options.trace, read_tasks(options.tasks))
-  contents = report.Contents {
-    tasks: recording.set.most_urgent_first(),
-    worst_count: options.worst,
-    episode_count: options.episodes,
+fn choose_tasks(set: TaskSet, name: Text?) -> List<TaskId> {
+  only = name else return set.most_urgent_first()
+  [
+    set.find(only)
+      else fail Stop { exit_code: bad_request, message: "'{only}' isn't in the task file" },
+  ]
+}
+
+fn explain_one(recording: Recording, task: TaskId, number: Int) -> Text {
+  activation = recording.ledgers[task].closed.first_where(each => each.number == number) else {
+    name = recording.set.tasks[task].name
+    fail Stop {
+      exit_code: bad_request,
+      message: "the trace doesn't show activation {number} of {name}",
+    }
   }
 
+  "{cases.explain(recording, task, activation)}\n{cases.timeline(recording, task, activation)}"
+}
+
+fn run(options: Options) {
+  set = read_tasks(options.tasks)
+  tasks = choose_tasks(set, options.task)
+  recording = read_trace(options.trace, set)
   io.with_stdout(print => {
-    if options.list {
-      listing.write(recording, contents.tasks, print)
+    if options.activation is some(number) {
+      print(explain_one(recording, tasks[0], number))
+    } else if options.list {
+      listing.write(recording, tasks, print)
     } else {
+      contents = report.Contents {
+        tasks,
+        worst_count: options.worst,
+        episode_count: options.episodes,
+      }
+
       report.write(recording, contents, print)
     }
-  }) catch e {
-    fail Stop { exit_code: lost_output, message: "the output is incomplete: {e}" }
+  }) catch io.Error(error) {
+    fail Stop { exit_code: lost_output, message: "the output is incomplete: {error}" }
   }
 }
 

@@ -126,6 +126,37 @@ test "--list prints every activation" with scenarios {
   })
 }
 
+test "--task leaves the other tasks out" with scenarios {
+  with_tool(() => {
+    expect case_titles("tasks - --task pitch").size == 1
+    expect case_titles("tasks - --task log").is_empty()
+    expect run_command("tasks - --task log --list", input: three_activations).stdout.lines().size
+      == 1
+    expect run_command("tasks - --task yaw") == stopped(2, "'yaw' isn't in the task file")
+  })
+}
+
+test "--activation explains one activation, with its timeline" with scenarios {
+  with_tool(() => {
+    expect run_command("tasks - --task pitch --activation 3", input: three_activations).stdout
+      == """
+        pitch #3: met its deadline of 40, with 20 to spare
+          released at 100, finished at 120
+          response 20 = 20 running + 0 waiting
+          20  100.0%  running
+
+          from   to  ticks
+           100  120     20  running
+
+        """
+
+    expect run_command("tasks - --task pitch --activation 4", input: three_activations)
+      == stopped(2, "the trace doesn't show activation 4 of pitch")
+    expect run_command("tasks - --activation 3").stderr.contains("--activation needs --task")
+    expect run_command("tasks - --task pitch --activation 3 --list").stderr.contains("together")
+  })
+}
+
 test "a bad trace is named, with the line, and nothing is reported" with scenarios {
   with_tool(() => {
     write_file("backward", "# bench 4\n9 switch log\n8 end\n")
