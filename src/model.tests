@@ -1,0 +1,219 @@
+// Compares the program with a plain model, which looks at the bench's own state one tick at a time.
+import ./bench { Bench, Job, Machine, deadlines, lock_names, priorities, run_bench, task_names }
+import ./causes
+import ./episodes
+import ./helpers { recorded }
+import ./listing
+import ./processor
+import ./task_set { TaskId }
+import ./wording
+
+const length = 150
+
+fn owner_of(machine: Machine) -> Text {
+  if not machine.is_recording { return "trace gap" }
+  if machine.interrupts.last() is some(name) { return "interrupt {name}" }
+  if machine.running is some(task) { "task {task_names[task]}" } else { "idle" }
+}
+
+// One tick of a task that has an open job: its CSV column, its words, and whether it's an
+// inversion.
+data Account { column: Text, words: Text, is_inversion: Bool = false }
+
+fn account(machine: Machine, task: Int, job: Int) -> Account {
+  if not machine.is_recording {
+    return Account { column: "gap", words: "unknown, in a trace gap" }
+  }
+
+  runner = if machine.interrupts.is_empty() { machine.running } else { none }
+  if runner == task {
+    if machine.open[task][0] == job { return Account { column: "running", words: "running" } }
+    return Account { column: "earlier_activation", words: "behind its own earlier activation" }
+  }
+
+  var chain: List<Int> = [task], needs = List<Text>()
+  while chain.last() != runner
+      and machine.wanted[chain[chain.size - 1]] is some(lock)
+      and machine.holder(lock) is some(holder) {
+    needs.push("needs {lock_names[lock]}, held by {task_names[holder]}")
+    if chain.has(holder) {
+      return Account { column: "blocked", words: "{needs.join(", which ")}; deadlock" }
+    }
+
+    chain.push(holder)
+  }
+
+  if needs.is_empty() { return account_when_ready(machine, task) }
+  meanwhile = if runner is some(other) {
+    "{task_names[other]} ran{if chain.has(other) { "" } else { " instead" }}"
+  } else if machine.interrupts.is_empty() {
+    "nothing ran"
+  } else {
+    "{owner_of(machine)} ran"
+  }
+
+  is_inversion = runner is some(other) and priorities[other] < priorities[task]
+  Account { column: "blocked", words: "{needs.join(", which ")}; {meanwhile}", is_inversion }
+}
+
+fn account_when_ready(machine: Machine, task: Int) -> Account {
+  if machine.interrupts.last() is some(name) {
+    return Account { column: "interrupted", words: "interrupted by {name}" }
+  }
+
+  other = machine.running
+    else return Account { column: "idle", words: "ready, but the processor was idle" }
+  name = task_names[other]
+  if priorities[other] > priorities[task] {
+    return Account { column: "preempted", words: "preempted by {name}" }
+  }
+
+  if priorities[other] == priorities[task] {
+    return Account { column: "preempted", words: "behind {name}, of equal priority" }
+  }
+
+  locks = machine.held[other].map(lock => lock_names[lock]).join(" and ")
+  holding = if locks.is_empty() { "" } else { ", holding {locks}" }
+  Account {
+    column: "passed_over",
+    words: "ready, but less urgent {name} ran{holding}",
+    is_inversion: true,
+  }
+}
+
+// A job that the trace shows, with an account of each tick that it shows.
+data Seen { job: Job, start: Int, end: Int, accounts: List<Account> }
+
+fn seen_jobs(bench: Bench, task: Int) -> List<Seen> {
+  var seen = List<Seen>()
+  for at, job in bench.jobs {
+    if job.task == task and job.first_seen is some(start) and job.last_seen is some(end) {
+      accounts = bench.ticks[start..end].map(machine => account(machine, task, at))
+      seen.push(Seen { job, start, end, accounts })
+    }
+  }
+
+  seen
+}
+
+fn expected_row(bench: Bench, seen: Seen, columns: [Str]) -> Text {
+  Seen { job, start, end, accounts } = seen
+  is_whole = job.saw_release and job.saw_finish
+  verdict = if end - start > deadlines[job.task] {
+    "missed"
+  } else if is_whole and not bench.gap_ticks.any(tick => start <= tick <= end) {
+    "met"
+  } else {
+    "unknown"
+  }
+
+  counts = columns.map(column => "{accounts.count(each => each.column == column)}").join(",")
+  "{task_names[job.task]},{job.number},{verdict},{start},{end},{end - start},{is_whole},{counts}"
+}
+
+// Returns each episode's activation, start, end and delay.
+fn expected_episodes(bench: Bench, task: Int) -> List<(Int, Int, Int, Int)> {
+  var found = List<(Int, Int, Int, Int)>(), in_episode = false
+  for tick, machine in bench.ticks {
+    job = machine.open[task].first() else continue
+    number = bench.jobs[job].number
+    now = account(machine, task, job)
+    if now.column is "running" | "gap" or found.last()?.0 != number { in_episode = false }
+    if not now.is_inversion { continue }
+    if not in_episode { found.push((number, tick, tick, 0)) }
+    in_episode = true
+    found[found.size - 1].2 = tick + 1
+    found[found.size - 1].3 += 1
+  }
+
+  found
+}
+
+fn tally(words: [Text]) -> Map<Text, Int> {
+  var counts = Map<Text, Int>()
+  for each in words { counts.increment(each) }
+  counts
+}
+
+fn listed(bench: Bench, task: Int) -> List<Text> {
+  var output = List<u8>()
+  listing.write(recorded(bench.lines.join(";")), [TaskId(task)], bytes => output.extend(bytes))
+  output.utf8_lossy().lines().map(line => "{line}")
+}
+
+test "the processor's time, each cause and each episode match the model" (seed: u64) {
+  bench = run_bench(seed, length)
+  recording = recorded(bench.lines.join(";"))
+  usage = processor.usage(recording.processor.owners, recording.start, recording.end)
+  expect Map.of_pairs(usage.map((owner, ticks) => (wording.owner_name(recording, owner), ticks)))
+    == tally(bench.ticks.map(machine => owner_of(machine)))
+
+  for task in 0..4 {
+    id = TaskId(task)
+    explained = recording.ledgers[id].closed.map(activation => {
+      shares = causes.shares(recording, id, activation)
+      Map.of_pairs(shares.map((cause, ticks) => (wording.cause_text(recording, id, cause), ticks)))
+    })
+
+    seen = seen_jobs(bench, task)
+    expect explained == seen.map(each => tally(each.accounts.map(tick => tick.words)))
+    expect episodes.find(recording, id)
+        .map(each => (each.activation, Int(each.start), Int(each.end), each.delay))
+      == expected_episodes(bench, task)
+
+    unseen = bench.jobs.count(job => {
+      job.task == task
+        and job.first_seen is none
+        and seen.any(each => each.job.number < job.number)
+        and seen.any(each => each.job.number > job.number)
+    })
+
+    expect recording.ledgers[id].unseen_count() == unseen
+  }
+}
+
+test "the list matches the model" (seed: u64) {
+  bench = run_bench(seed, length)
+  for task in 0..4 {
+    rows = listed(bench, task)
+    columns = rows[0].split(',').list()[7..]
+    expect rows[1..] == seen_jobs(bench, task).map(seen => expected_row(bench, seen, columns))
+  }
+}
+
+test "no verdict is contradicted by what really happened in the gaps" (seed: u64) {
+  bench = run_bench(seed, length)
+  recording = recorded(bench.lines.join(";"))
+  for job in bench.jobs {
+    task = TaskId(job.task)
+    activation =
+      recording.ledgers[task].closed.first_where(each => each.number == job.number) else continue
+    took = (job.finish else length) - job.release
+    expect activation.response() <= took
+    match recording.verdict(task, activation) {
+      :met => {
+        expect job.finish is not none and took <= deadlines[job.task]
+        expect bench.ticks[job.release..job.release + took].all(machine => machine.is_recording)
+      }
+      :missed => expect took > deadlines[job.task]
+      :unknown => {}
+    }
+  }
+}
+
+test "the bench reaches the hard cases" {
+  var words = Set<Text>(), rows = List<Text>()
+  for seed in 0..20 {
+    bench = run_bench(u64(seed), length)
+    rows.append(listed(bench, 1))
+    for seen in seen_jobs(bench, 1) { words.extend(seen.accounts.map(each => each.words)) }
+  }
+
+  for part in ["which needs", "deadlock", "ran instead", "earlier", " and ", "gap", "equal"] {
+    expect words.any(each => each.contains(part))
+  }
+
+  for part in [",met,", ",missed,", ",unknown,", ",false,"] {
+    expect rows.any(row => row.contains(part))
+  }
+}
