@@ -11,6 +11,22 @@ fn stopped(exit_code: u8, message: Str) -> CommandResult {
   CommandResult { exit_code, stderr: "whylate: {message}\n" }
 }
 
+const example_tasks: [u8] = embed "../example/tasks.txt"
+const example_trace: [u8] = embed "../example/trace.txt"
+const example_report: [u8] = embed "../example/report.txt"
+
+test "the example gives its report, and each other view of it runs" with scenarios {
+  with_tool(() => {
+    write_file("tasks", example_tasks)
+    write_file("trace", example_trace)
+    expect run_command("tasks trace") == CommandResult { stdout: example_report.utf8_lossy() }
+    expect run_command("tasks trace --list").stdout
+      .contains("\npitch,4,unknown,150,162,12,true,6,0,0,0,0,0,0,6\n")
+    expect run_command("tasks trace --task pitch --activation 3").stdout
+      .contains("queued until 110")
+  })
+}
+
 test "every tick is in the processor's time" with scenarios {
   with_tool(() => {
     trace = "100 switch log\n110 enter timer\n112 exit timer\n120 gap\n125 resume idle\n150 end\n"

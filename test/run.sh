@@ -1,7 +1,27 @@
 #!/bin/sh
-# Runs the built program, $PROGRAM, in an empty folder.
+# Tests the output and exit codes of the built program, $PROGRAM. It runs in an empty folder.
 set -e
 
-echo 'pitch priority 30 deadline 40' > tasks
-printf '0 switch pitch\n7 end\n' | "$PROGRAM" tasks - > out
-grep -q '7  100.0%  task pitch' out
+cp "$(dirname "$0")"/../example/*.txt .
+
+expect_exit() {
+  expected=$1
+  shift
+  code=0
+  "$PROGRAM" "$@" 2> err || code=$?
+  [ "$code" = "$expected" ] || { echo "$*: exit code $code, not $expected: $(cat err)" >&2; exit 1; }
+}
+
+expect_exit 0 tasks.txt trace.txt > out
+diff report.txt out
+cat trace.txt | expect_exit 0 tasks.txt - > out
+diff report.txt out
+
+# A trace that lost an event, and doesn't say so, gets no report.
+grep -v '^95 unlock' trace.txt > damaged
+expect_exit 1 tasks.txt damaged > out
+[ ! -s out ]
+grep -qxF 'whylate: damaged:27: table is held by logger' err
+
+expect_exit 2 tasks.txt missing
+if [ -w /dev/full ]; then expect_exit 3 tasks.txt trace.txt > /dev/full; fi

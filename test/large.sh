@@ -1,0 +1,54 @@
+#!/bin/sh
+# Runs traces that would take hours if any work grew with the square of their length.
+set -e
+
+# A task that needs 12 ticks is released every 10, so it ends up 50,000 activations behind.
+printf 'loop priority 2 deadline 10\nlog priority 1 deadline 10\n' > tasks
+awk 'BEGIN {
+  print "0 switch loop"
+  for (tick = 0; tick <= 3600000; tick += 2) {
+    if (tick > 0 && tick % 12 == 0) print tick, "finish loop", tick / 12
+    if (tick < 3000000 && tick % 10 == 0) print tick, "release loop", tick / 10 + 1
+    if (tick % 12 == 4) print tick, "enter timer"
+    if (tick % 12 == 6) print tick, "exit timer"
+  }
+}' > backlog
+
+"$PROGRAM" tasks backlog > out
+grep -qxF '  response 600010 = 10 running + 600000 waiting' out
+"$PROGRAM" tasks backlog --list > out
+awk -F, 'NR > 1 && $6 != $8 + $9 + $10 + $11 + $12 + $13 + $14 + $15 { exit 1 }' out
+[ "$(tail -n 1 out)" = loop,300000,missed,2999990,3600000,600010,true,10,499998,0,100002,0,0,0,0 ]
+
+# Every period has an episode and a gap.
+awk 'BEGIN {
+  for (n = 1; n <= 100000; n++) {
+    tick = n * 20
+    print tick, "switch log"
+    print tick, "release loop", n
+    print tick + 3, "switch loop"
+    print tick + 5, "finish loop", n
+    print tick + 10, "gap"
+    print tick + 12, "resume idle"
+  }
+}' > gaps
+
+"$PROGRAM" tasks gaps > out
+grep -qE '^  loop +2 +10 +100000 +0 +0 +0 +5$' out
+grep -qE '^  loop +100000 +300000 +3$' out
+
+# Each of 200 tasks waits for the one before it.
+awk 'BEGIN { for (n = 0; n < 200; n++) print "t" n, "priority", n, "deadline 10" }' > tasks
+awk 'BEGIN {
+  for (n = 0; n < 200; n++) {
+    print n, "release t" n, 1
+    print n, "switch t" n
+    print n, "lock t" n, "l" n
+    if (n > 0) print n, "wait t" n, "l" (n - 1)
+    print n, "switch t0"
+  }
+  print 300, "end"
+}' > chain
+
+"$PROGRAM" tasks chain > out
+grep -q '101  100.0%  needs l198, held by t198, .*, which needs l0, held by t0; t0 ran$' out
