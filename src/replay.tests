@@ -1,5 +1,9 @@
-import ./helpers { high, low, recorded, refusal }
+import random
+import ./causes
+import ./helpers { four_tasks, high, low, recorded, refusal }
+import ./listing
 import ./processor { InterruptId, Owner }
+import ./report
 
 fn owners(trace: Str) -> List<Owner> {
   recording = recorded(trace)
@@ -53,4 +57,42 @@ test "an event that contradicts earlier ones is refused" {
   expect refusal("1 gap; 2 switch low") == "expected a resume, since a gap began at 1"
   expect refusal("1 gap; 2 state inside a; 3 resume low")
     == "expected a resume at 2, on the same tick as its state lines"
+}
+
+fn random_event(edit rng: random.Rng) -> Text {
+  task = ["high", "mid", "low"][rng.below(3)]
+  name = ["a", "b"][rng.below(2)]
+  match rng.below(8) {
+    0..=2 => "{["release", "finish", "state open"][rng.below(3)]} {task} {rng.below(6)}"
+    3 | 4 => "{["lock", "unlock", "wait", "timeout", "state holds", "state waits"][rng.below(6)]} {task} {name}"
+    5 => "{["enter", "exit", "exit", "state inside"][rng.below(4)]} {name}"
+    6 => "{["switch", "resume"][rng.below(2)]} {task}"
+    else => ["gap", "switch idle", "resume idle", "switch {task}"][rng.below(4)]
+  }
+}
+
+// The bench only writes traces that are true. This keeps whatever nonsense isn't refused, and may
+// stop anywhere, even between state lines.
+test "any trace that's accepted can be reported on" (seed: u64, length: u8) {
+  var replay = Replay(four_tasks()), rng = random.new(seed), tick = 0
+  replay.add_line("0 switch idle")
+  for _ in 0..Int(length) * 2 {
+    next_tick = tick + rng.below(2)
+    var attempt = copy replay
+    attempt.add_line("{next_tick} {random_event(edit rng)}") catch _ { continue }
+    replay = attempt
+    tick = next_tick
+  }
+
+  recording = try replay.finish()
+  tasks = recording.set.most_urgent_first()
+  report.write(recording, report.Contents { tasks, worst_count: 9, episode_count: 9 }, _ => {})
+  listing.write(recording, tasks, _ => {})
+  for task in tasks {
+    for activation in recording.ledgers[task].closed {
+      if causes.shares(recording, task, activation).has(:gap) {
+        expect recording.verdict(task, activation) != :met
+      }
+    }
+  }
 }
