@@ -23,3 +23,24 @@ SPEC.md is a brief, so these were decided here. The owner may want them otherwis
 5. A wait is blamed only on tasks that held the needed locks at that tick.
 6. An episode counts only ticks in which a less urgent task ran while a more urgent one waited.
 7. A trace that contradicts itself is refused, with its line number, and nothing is reported.
+
+## Other rules
+- The tick of an event belongs to whoever has the processor after that tick's last event. So a
+  release at 50 and a finish at 62 make a response of 12, which meets a deadline of 12.
+- A task's ticks count as its own running whenever it has the processor, even between a `wait` and
+  the switch that follows. A task may run with no activation open, as background work does.
+- Ticks in a gap count as waiting, under their own heading, though the task may have run in them.
+- A switch inside an interrupt takes effect when the outermost interrupt exits.
+- A task must be running, outside any interrupt, to finish, wait, unlock, or take a lock that it
+  wasn't waiting for. While it waits for a lock, it can only repeat that wait, get the lock or time
+  out. Locks aren't recursive, may be unlocked in any order, and may be held past a finish.
+- A waiter counts as ready from the moment that its lock is free.
+- Urgency goes by the task file, and not by an inherited priority. Interrupts, and tasks of equal
+  priority, are never less urgent work.
+- Ticks in a deadlock aren't part of an episode's loss, since the task couldn't have run anyway.
+- An episode belongs to the task's oldest open activation. It also ends when that activation does,
+  or at a tick in a gap.
+- Worst cases are ranked by the response that was seen, even a lower bound, and episodes by the
+  ticks lost. Of equal ones, the earliest comes first.
+- Activations lost before a task's first recorded one, or after its last, aren't counted as unseen.
+- Ticks, priorities, deadlines and activation numbers are from 0 to 2^63 - 1, and don't wrap around.

@@ -1,3 +1,88 @@
 # whylate
 
-Explains the slowest responses of periodic tasks in a scheduler trace.
+Explains why a periodic task ran late. It reads task priorities and deadlines, and a scheduler trace
+from one processor. It rebuilds every activation, separates its own work from preemption and from
+chains of lock holders, and prints each task's worst cases, and the episodes in which less urgent
+work delayed it.
+
+    stet build -o tmp/whylate
+    tmp/whylate example/tasks.txt example/trace.txt
+
+The whole report is in [example/report.txt](example/report.txt). This is one of its cases:
+
+    pitch #2: missed its deadline of 40, by 20
+      released at 50, finished at 110
+      response 60 = 12 running + 48 waiting
+      27  45.0%  needs bus, held by nav, which needs table, held by logger; telemetry ran instead
+      12  20.0%  running
+      11  18.3%  needs bus, held by nav, which needs table, held by logger; logger ran
+       7  11.7%  needs bus, held by nav; nav ran
+       3   5.0%  needs bus, held by nav, which needs table, held by logger; interrupt radio ran
+
+To see more cases, one activation's timeline, or every activation as CSV:
+
+    tmp/whylate example/tasks.txt example/trace.txt --task pitch --worst 3 --episodes 3
+    tmp/whylate example/tasks.txt example/trace.txt --task pitch --activation 3
+    tmp/whylate example/tasks.txt - --list < example/trace.txt
+
+It exits with 0 after any report, even one with missed deadlines, with 1 for a bad line in either
+file, with 2 for a bad option or a file that can't be read, and with 3 if output was lost.
+
+## The input
+In both files, `#` starts a comment. Names are made of ASCII letters, digits and `_-./`. The task
+file has a line for each task. A higher priority is more urgent, and a deadline counts from the
+release.
+
+    pitch priority 30 deadline 40
+
+Each line of the trace is a tick and then an event, as in `50 release pitch 2`. Ticks never go down.
+The trace begins on its first event's tick, with the processor idle and nothing open or held.
+
+| Event | Meaning |
+|-|-|
+| `release TASK N`, `finish TASK N` | Activation N is released, or finishes. A task's numbers go up by one, and it finishes them in order. |
+| `switch TASK`, `switch idle` | The scheduler dispatches a task, or none. |
+| `enter IRQ`, `exit IRQ` | An interrupt starts or ends. They may nest. |
+| `lock TASK LOCK`, `unlock TASK LOCK` | The task gets the lock, which ends any wait for it, or gives it up. |
+| `wait TASK LOCK`, `timeout TASK LOCK` | The task starts to wait for a lock that's held, or stops without getting it. |
+| `gap` | Events may be lost from this tick on. |
+| `resume TASK`, `resume idle` | The gap is over, and this is what's dispatched. |
+| `end` | The trace ends. Without this, it ends at its last event. |
+
+Nothing is assumed across a gap. Just before a `resume`, on the same tick, the recorder says what
+is so: `state open TASK N` for each unfinished activation, oldest first, `state holds TASK LOCK`,
+`state waits TASK LOCK`, and `state inside IRQ`, outermost first. A recording that joins a running
+system begins with a `gap`, and then these.
+
+## Reading the output
+- **met**: the release and finish were recorded, within the deadline, and no gap touches them or
+  lies between. **missed**: it was seen open past its deadline. Any other activation is **unknown**.
+- **unseen** counts activations that began and ended inside gaps, going by the skipped numbers.
+- A response such as `45+` is a lower bound, since its release or finish wasn't recorded. In the
+  CSV, `whole` is then false.
+- An **episode** runs from the first tick that a task loses to a less urgent one, to the last such
+  tick before it next runs. Its table shows everything that the task waited for in that time.
+- The CSV's last eight columns add up to `response`. `blocked` is time behind a lock, `preempted`
+  is behind a task that's at least as urgent, and `passed_over` is behind a less urgent one while
+  ready, as under priority inheritance or a priority ceiling.
+
+## What's proved and what's tested
+The program first replays the trace into a record of activations, gaps, and who had the processor
+and each lock. These are proved for any such record:
+
+- Every tick has exactly one owner: a task, an interrupt, idle or a gap. Each owner's total is the
+  number of ticks that it had, and the totals add up to the trace's length.
+- An activation's running and waiting ticks add up to its response time, in a case's table and in
+  the CSV. In a case, its running ticks are exactly those that its task had once it was its turn.
+- An activation that touches a gap is never judged to have met its deadline, and the verdicts are
+  exactly as described above.
+- The cause that's found for a run of ticks is true at each of them. In a chain, each task was
+  waiting for the named lock, and the next task held it.
+- A tick is classed as lost to less urgent work only if a less urgent task had the processor.
+
+The rest is only tested: reading and replaying the trace, refusing a contradictory one, picking the
+worst cases, grouping ticks into episodes, the split between the CSV's columns, and the printed
+text. Besides examples, the tests compare the results with a tick-by-tick model on random traces,
+and check each verdict against what really happened in the gaps.
+
+A trace of 10 million events from 30 busy tasks took about 9 seconds and 330 MB.
