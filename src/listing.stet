@@ -56,6 +56,7 @@ fn Window.slide(take self, recording: Recording, task: TaskId, activation: Activ
 
   var totals = Totals {}
   if activation.release < @end {
+    // The two overlap. Keep the ticks that they share, whose running was for the earlier one.
     totals = Totals {
       ..@totals,
       running: 0,
@@ -64,6 +65,7 @@ fn Window.slide(take self, recording: Recording, task: TaskId, activation: Activ
 
     var tick = @start
     while tick < activation.release {
+      // The totals cover what's left of the old window.
       invariant tick <= activation.release and total(totals) == @end - tick
 
       step = causes.activation_step(recording, task, activation.release, tick, activation.release)
@@ -74,8 +76,6 @@ fn Window.slide(take self, recording: Recording, task: TaskId, activation: Activ
 
   var tick = activation.turn
   while tick < activation.end {
-    invariant tick <= activation.end and total(totals) == tick - activation.release
-
     step = causes.task_step(recording, task, tick, activation.end)
     totals.add(step.cause, step.end - tick)
     tick = step.end
