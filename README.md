@@ -77,7 +77,8 @@ and each lock. These are proved for any such record:
 - An activation that touches a gap is never judged to have met its deadline, and the verdicts are
   exactly as described above.
 - The cause that's found for a run of ticks is true at each of them. In a chain, each task was
-  waiting for the named lock, and the next task held it.
+  waiting for the named lock, and the next task held it. No chain is cut short, and one that's
+  called a deadlock is a circle.
 - A tick is classed as lost to less urgent work only if a less urgent task had the processor.
 
 The rest is only tested: reading and replaying the trace, refusing a contradictory one, picking the

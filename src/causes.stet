@@ -1,6 +1,6 @@
 // Why an activation was, or wasn't, running at each of its ticks.
 import ./activations { Activation }
-import ./chains { Link, is_chain }
+import ./chains { Link, is_chain, is_circle, is_complete }
 import ./locks { LockId }
 import ./processor { InterruptId, Owner, count_stretch, ticks_owned }
 import ./replay { Recording }
@@ -38,10 +38,12 @@ pub spec fn is_true_of(recording: Recording, task: TaskId, cause: Cause, tick: T
     :idle => is_ready and owner == :idle
     :blocked(chain, meanwhile) => not chain.is_empty()
       and is_chain(recording.locks, task, chain, tick)
+      and is_complete(recording.locks, task, chain, owner, tick)
       and owner == meanwhile
       and owner != :task(task)
-    :deadlocked(chain) =>
-      not chain.is_empty() and is_chain(recording.locks, task, chain, tick) and owner != :task(task)
+    :deadlocked(chain) => is_chain(recording.locks, task, chain, tick)
+      and is_circle(task, chain)
+      and owner != :task(task)
     :gap => owner == :gap
   }
 }
@@ -99,6 +101,8 @@ pub fn activation_step(
   require start < limit, turn <= limit
   claim result.start == start and start < result.end <= limit
   claim every tick in start..result.end { is_true_of(recording, task, result.cause, tick) }
+  claim if result.cause is :running { turn <= start }
+  claim if result.cause is :earlier_activation { result.end <= turn }
 
   if start >= turn { return task_step(recording, task, start, limit) }
   var step = task_step(recording, task, start, turn)

@@ -28,6 +28,23 @@ pub spec fn is_chain(locks: Locks, task: TaskId, links: [Link], tick: Tick) -> B
   every i, link in links { blocker(locks, reached(task, links, i), tick) == link }
 }
 
+// Whether the chain leads to a task that's running, or that no lock stops.
+pub spec fn is_complete(
+  locks: Locks,
+  task: TaskId,
+  links: [Link],
+  owner: Owner,
+  tick: Tick,
+) -> Bool {
+  last = reached(task, links, links.size)
+  owner == :task(last) or blocker(locks, last, tick) is none
+}
+
+// Whether the chain comes back to a task that it has already passed.
+pub spec fn is_circle(task: TaskId, links: [Link]) -> Bool {
+  any i in 0..links.size { reached(task, links, i) == reached(task, links, links.size) }
+}
+
 // Returns the chain that `task` is behind at `start`. `owner` has the processor until `limit`.
 pub fn follow(locks: Locks, task: TaskId, owner: Owner, start: Tick, limit: Tick) -> Chain {
   require start < limit
@@ -35,15 +52,10 @@ pub fn follow(locks: Locks, task: TaskId, owner: Owner, start: Tick, limit: Tick
   claim every tick in start..result.end { is_chain(locks, task, result.links, tick) }
 
   // The chain is followed all the way: to a task that runs, one that's free to, or a circle.
-  claim every tick in start..result.end {
-    last = reached(task, result.links, result.links.size)
-    result.is_deadlock or owner == :task(last) or blocker(locks, last, tick) is none
-  }
-
   claim if result.is_deadlock {
-    any i in 0..result.links.size {
-      reached(task, result.links, i) == reached(task, result.links, result.links.size)
-    }
+    is_circle(task, result.links)
+  } else {
+    every tick in start..result.end { is_complete(locks, task, result.links, owner, tick) }
   }
 
   var links = List<Link>(), waiter = task, end = limit
