@@ -55,6 +55,13 @@ test "releases and finishes have to be in order" {
     == "high isn't running"
 }
 
+test "a gap excuses one skip in the numbers, and no later one" {
+  expect refusal("0 gap; 5 resume idle; 10 release high 4; 30 release high 6")
+    == "high 6 doesn't follow high 4"
+  expect refusal("0 gap; 5 state open high 4; 5 resume idle; 30 release high 6")
+    == "high 6 doesn't follow high 4"
+}
+
 test "what's stated after a gap has to fit what came before" {
   before =
     "0 switch high; 0 release high 1; 1 finish high 1; 2 release high 2; 3 release high 3; 4 gap"
