@@ -32,14 +32,36 @@ pub type Ledger {
   may_skip: Bool = false,  // Numbers after `newest` may have been used up in a gap.
   restated: Int? = none,   // the last number that was stated to be open after the current gap
 }
+  // Only a gap can excuse a skipped number, and not once an activation has been seen after it.
+  claim every method except [restate, resume] {
+    if @may_skip { old @may_skip }
+  }
+  claim @restated is none or not @may_skip
 
 pub fn Ledger.new(take name: Text) -> Ledger { Ledger { name } }
 
+// Whether `number` may be the task's next new activation.
+spec fn Ledger.may_come_next(self, number: Int) -> Bool {
+  newest = @newest else return true
+  number == newest + 1 or (@may_skip and number > newest)
+}
+
 pub fn Ledger.release(edit self, tick: Tick, number: Tick) {
+  claim succeeds == (old self).may_come_next(number)
+
+  // Whatever came before, the release after this one can't skip a number or repeat one.
+  claim if succeeds {
+    every next: Tick { @may_come_next(next) == (next == number + 1) }
+  }
+
   @admit(Open { number, release: tick, saw_release: true })
 }
 
 pub fn Ledger.finish(edit self, tick: Tick, number: Tick) {
+  // Only the oldest open activation can finish, and that has no effect on which may come next.
+  claim succeeds == (old @open.first()?.number == number)
+  claim every next: Tick { @may_come_next(next) == (old self).may_come_next(next) }
+
   oldest = @open.first() else refuse("{@name} has no open activation")
   if oldest.number != number {
     refuse("the oldest open activation of {@name} is {oldest.number}")
@@ -50,6 +72,8 @@ pub fn Ledger.finish(edit self, tick: Tick, number: Tick) {
 
 // Notes that an activation is open at the end of a gap, so those before it have finished.
 pub fn Ledger.restate(edit self, gap_start: Tick, tick: Tick, number: Tick) {
+  claim if succeeds { not @may_skip }
+
   if @restated is some(previous) {
     if number - 1 != previous { refuse("{@name} {number} doesn't follow {@name} {previous}") }
   } else {
