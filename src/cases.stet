@@ -6,8 +6,33 @@ import ./replay { Recording }
 import ./task_set { TaskId }
 import ./wording { cause_table, cause_text, response_text, task_name }
 
+spec fn took(activation: Activation) -> Int { activation.end - activation.release }
+
+// Returns the activation with the longest response, without the cost of ranking the others.
+pub fn slowest(activations: [Activation]) -> Activation? {
+  claim (result is none) == activations.is_empty()
+
+  // The worst response is never understated.
+  claim if result is some(chosen) {
+    activations.has(chosen) and every each in activations { took(each) <= took(chosen) }
+  }
+
+  activations.max_by(each => each.response())
+}
+
 // Returns the `count` activations with the longest responses. Of equal ones, the earliest is first.
 pub fn worst(activations: [Activation], count: Size) -> List<Activation> {
+  claim result.size == min(count, activations.size)
+  claim every each in result { result.count_of(each) <= activations.count_of(each) }
+  claim every i in 0..result.size {
+    every j in i + 1..result.size { took(result[i]) >= took(result[j]) }
+  }
+
+  // No activation is left out in favor of a quicker one.
+  claim every each in activations {
+    result.has(each) or every shown in result { took(shown) >= took(each) }
+  }
+
   var ranked = copy activations
   ranked.sort_by_int(each => -each.response())
   ranked.truncate(count)

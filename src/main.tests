@@ -66,6 +66,22 @@ test "each task's activations are counted by verdict" with scenarios {
   })
 }
 
+test "the worst response includes the time behind an earlier activation" with scenarios {
+  with_tool(() => {
+    // The first has the longer turn, and the second the longer response.
+    trace = """
+      0 switch pitch
+      0 release pitch 1
+      5 release pitch 2
+      30 finish pitch 1
+      50 finish pitch 2
+      """
+
+    expect run_command("tasks -", input: trace).stdout
+      .contains("\n  pitch        30        40    1       1        0       0     45\n")
+  })
+}
+
 const three_activations = """
   0 switch pitch
   0 release pitch 1

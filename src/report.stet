@@ -48,7 +48,7 @@ fn deadlines(recording: Recording, tasks: [TaskId]) -> Text {
     ledger = recording.ledgers[id]
     verdicts = ledger.closed.map(activation => recording.verdict(id, activation))
     counts = Verdict.all.map(verdict => "{verdicts.count(each => each == verdict)}")
-    worst = ledger.closed.max_by(each => each.response()).map(each => response_text(each)) else "-"
+    worst = cases.slowest(ledger.closed).map(each => response_text(each)) else "-"
     rows.push(
       ["", task.name, "{task.priority}", "{task.deadline}"]
         + counts
