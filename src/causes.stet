@@ -41,9 +41,11 @@ pub spec fn is_true_of(recording: Recording, task: TaskId, cause: Cause, tick: T
       and is_complete(recording.locks, task, chain, owner, tick)
       and owner == meanwhile
       and owner != :task(task)
+      and owner != :gap
     :deadlocked(chain) => is_chain(recording.locks, task, chain, tick)
       and is_circle(task, chain)
       and owner != :task(task)
+      and owner != :gap
     :gap => owner == :gap
   }
 }

@@ -13,7 +13,47 @@ pub data Episode {
   activation: Int,  // the number of the task's oldest open activation
   start: Tick,
   end: Tick,
-  delay: Int,  // the ticks in which less urgent tasks ran
+  delay: Tick,  // the ticks in which less urgent tasks ran
+}
+
+spec fn is_less_urgent_running(recording: Recording, task: TaskId, tick: Int) -> Bool {
+  0 <= tick <= Int.max_value()
+    and recording.processor.owners.at(tick) is :task(other)
+    and is_less_urgent(recording, other, task)
+}
+
+// Counts the ticks in `start..end` in which a task less urgent than `task` had the processor.
+spec fn less_urgent_ticks(recording: Recording, task: TaskId, start: Int, end: Int) -> Int {
+  decreases max(0, end - start)
+
+  if end <= start { return 0 }
+  less_urgent_ticks(recording, task, start, end - 1)
+    + Int(is_less_urgent_running(recording, task, end - 1))
+}
+
+// Whether the recording bears out that `activation` of `task` lost `episode.delay` ticks.
+spec fn is_real(
+  recording: Recording,
+  task: TaskId,
+  activation: Activation,
+  episode: Episode,
+) -> Bool {
+  Episode { start, end, delay, .. } = episode
+  episode.task == task
+    and episode.activation == activation.number
+    and activation.turn <= start < end <= activation.end
+    and 0 < delay <= less_urgent_ticks(recording, task, start, end)
+    and is_less_urgent_running(recording, task, start)
+    and is_less_urgent_running(recording, task, end - 1)
+    and is_waiting(recording, task, start, end)
+}
+
+// Whether the trace shows all the ticks in `start..end`, and `task` had none of them.
+spec fn is_waiting(recording: Recording, task: TaskId, start: Tick, end: Tick) -> Bool {
+  every tick in start..end {
+    owner = recording.processor.owners.at(tick)
+    owner != :task(task) and owner != :gap
+  }
 }
 
 // Whether a less urgent task is running in place of `task`. In a deadlock, `task` couldn't run
@@ -22,7 +62,7 @@ pub fn is_inversion(recording: Recording, task: TaskId, cause: Cause) -> Bool {
   // No tick is called an inversion unless a less urgent task had the processor.
   claim every tick: Tick {
     if result and is_true_of(recording, task, cause, tick) {
-      recording.processor.owners.at(tick) is :task(other) and is_less_urgent(recording, other, task)
+      is_less_urgent_running(recording, task, tick)
     }
   }
 
@@ -42,8 +82,18 @@ pub fn is_inversion(recording: Recording, task: TaskId, cause: Cause) -> Bool {
 
 // Returns the task's episodes in order of time.
 pub fn find(recording: Recording, task: TaskId) -> List<Episode> {
+  // An episode counts only ticks in which a less urgent task ran while a more urgent one waited.
+  spec closed = recording.ledgers[task].closed
+  claim every episode in result {
+    any activation in closed { is_real(recording, task, activation, episode) }
+  }
+
   var episodes = List<Episode>()
   for activation in recording.ledgers[task].closed {
+    invariant every episode in episodes {
+      any each in closed { is_real(recording, task, each, episode) }
+    }
+
     add_episodes(recording, task, activation, edit episodes)
   }
 
@@ -57,12 +107,29 @@ fn add_episodes(
   activation: Activation,
   edit episodes: List<Episode>,
 ) {
+  claim (old episodes).is_prefix_of(episodes)
+  claim every i in old episodes.size..episodes.size {
+    is_real(recording, task, activation, episodes[i])
+  }
+
   var current: Episode? = none, tick = activation.turn
   while tick < activation.end {
+    invariant activation.turn <= tick and (old episodes).is_prefix_of(episodes)
+    invariant every i in old episodes.size..episodes.size {
+      is_real(recording, task, activation, episodes[i])
+    }
+
+    invariant if current is some(episode) {
+      is_real(recording, task, activation, episode)
+        and episode.end <= tick
+        and is_waiting(recording, task, episode.start, tick)
+    }
+
     step = causes.task_step(recording, task, tick, activation.end)
     if is_inversion(recording, task, step.cause) {
       so_far = current
         else Episode { task, activation: activation.number, start: tick, end: tick, delay: 0 }
+      proof count_inversion(recording, task, so_far.start, so_far.end, tick, step.end)
       current = Episode { ..so_far, end: step.end, delay: so_far.delay + (step.end - tick) }
     } else if step.cause is :running | :gap and current.take() is some(episode) {
       episodes.push(episode)
@@ -72,6 +139,36 @@ fn add_episodes(
   }
 
   if current is some(episode) { episodes.push(episode) }
+}
+
+// A run of less urgent work in `from..to` adds its whole length to the count up to `counted`.
+proof fn count_inversion(
+  recording: Recording,
+  task: TaskId,
+  start: Tick,
+  counted: Tick,
+  from: Tick,
+  to: Tick,
+) {
+  require start <= counted <= from <= to
+  require every tick in from..to { is_less_urgent_running(recording, task, tick) }
+  claim less_urgent_ticks(recording, task, start, to)
+    >= less_urgent_ticks(recording, task, start, counted) + (to - from)
+
+  if counted < to {
+    count_inversion(recording, task, start, counted, min(from, to - 1), to - 1)
+  }
+}
+
+// Ranks episodes by the ticks lost, and not by their length. Of equal ones, the earliest is first.
+pub fn worst_first(take episodes: List<Episode>) -> List<Episode> {
+  claim is_permutation(result, old episodes)
+  claim every i in 0..result.size {
+    every j in i + 1..result.size { result[i].delay >= result[j].delay }
+  }
+
+  episodes.sort_by_int(episode => -episode.delay)
+  episodes
 }
 
 // Lists all that the task waited for in the episode, and not only the less urgent work.

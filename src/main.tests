@@ -146,6 +146,31 @@ test "every episode is counted, and --episodes says how many to explain" with sc
   })
 }
 
+test "the worst episode is the one that lost most, and not the longest" with scenarios {
+  with_tool(() => {
+    trace = """
+      0 switch log
+      0 release pitch 1
+      1 enter timer
+      9 exit timer
+      10 switch pitch
+      11 switch log
+      14 switch pitch
+      15 switch log
+      18 end
+      """
+
+    expect run_command("tasks -", input: trace).stdout.ends_with("""
+        task   episodes  ticks lost  worst
+        pitch         3           8      3
+
+      pitch #1: lost 3 ticks to less urgent work, from 11 to 14
+        3  100.0%  ready, but less urgent log ran
+
+      """)
+  })
+}
+
 test "--list prints every activation" with scenarios {
   with_tool(() => {
     expect run_command("tasks - --list", input: three_activations).stdout == """

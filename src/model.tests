@@ -158,7 +158,7 @@ test "the processor's time, each cause and each episode match the model" (seed: 
     seen = seen_jobs(bench, task)
     expect explained == seen.map(each => tally(each.accounts.map(tick => tick.words)))
     expect episodes.find(recording, id)
-        .map(each => (each.activation, Int(each.start), Int(each.end), each.delay))
+        .map(each => (each.activation, Int(each.start), Int(each.end), Int(each.delay)))
       == expected_episodes(bench, task)
 
     unseen = bench.jobs.count(job => {

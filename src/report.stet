@@ -73,8 +73,7 @@ fn write_episodes<E>(recording: Recording, contents: Contents, print: fn([u8]) f
   var rows: List<List<Text>> = [["", "task", "episodes", "ticks lost", "worst"]]
   var shown = List<Episode>()
   for task in contents.tasks {
-    var found = episodes.find(recording, task)
-    found.sort_by_int(episode => -episode.delay)
+    found = episodes.worst_first(episodes.find(recording, task))
     worst = found.first() else continue
     lost = found.sum(episode => episode.delay)
     rows.push(["", task_name(recording, task), "{found.size}", "{lost}", "{worst.delay}"])
