@@ -38,6 +38,11 @@ pub type Ledger {
   }
   claim @restated is none or not @may_skip
 
+  // No tick is in the turns of two activations, so none counts as running for both.
+  claim every i in 0..@closed.size {
+    every j in i + 1..@closed.size { @closed[i].end <= @closed[j].turn }
+  }
+
 pub fn Ledger.new(take name: Text) -> Ledger { Ledger { name } }
 
 // Whether `number` may be the task's next new activation.

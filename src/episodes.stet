@@ -56,6 +56,13 @@ spec fn is_waiting(recording: Recording, task: TaskId, start: Tick, end: Tick) -
   }
 }
 
+// Whether the episodes follow one another without overlapping, and are all over by `tick`.
+spec fn are_in_order(episodes: [Episode], tick: Int) -> Bool {
+  every i, episode in episodes {
+    episode.end <= tick and every j in i + 1..episodes.size { episode.end <= episodes[j].start }
+  }
+}
+
 // Whether a less urgent task is running in place of `task`. In a deadlock, `task` couldn't run
 // anyway.
 pub fn is_inversion(recording: Recording, task: TaskId, cause: Cause) -> Bool {
@@ -88,8 +95,12 @@ pub fn find(recording: Recording, task: TaskId) -> List<Episode> {
     any activation in closed { is_real(recording, task, activation, episode) }
   }
 
+  // No tick is in two episodes.
+  claim are_in_order(result, Int.max_value())
+
   var episodes = List<Episode>()
-  for activation in recording.ledgers[task].closed {
+  for at, activation in recording.ledgers[task].closed {
+    invariant are_in_order(episodes, if at == 0 { 0 } else { closed[at - 1].end })
     invariant every episode in episodes {
       any each in closed { is_real(recording, task, each, episode) }
     }
@@ -107,14 +118,16 @@ fn add_episodes(
   activation: Activation,
   edit episodes: List<Episode>,
 ) {
-  claim (old episodes).is_prefix_of(episodes)
+  proved require are_in_order(episodes, activation.turn)
+  claim (old episodes).is_prefix_of(episodes) and are_in_order(episodes, activation.end)
   claim every i in old episodes.size..episodes.size {
     is_real(recording, task, activation, episodes[i])
   }
 
   var current: Episode? = none, tick = activation.turn
   while tick < activation.end {
-    invariant activation.turn <= tick and (old episodes).is_prefix_of(episodes)
+    invariant activation.turn <= tick <= activation.end and (old episodes).is_prefix_of(episodes)
+    invariant are_in_order(episodes, current?.start else tick)
     invariant every i in old episodes.size..episodes.size {
       is_real(recording, task, activation, episodes[i])
     }
