@@ -1,8 +1,9 @@
 // Picks the worst activations, and explains each.
 import unicode
 import ./activations { Activation }
-import ./causes { Step }
+import ./causes { Step, is_true_of }
 import ./replay { Recording }
+import ./syntax { Tick }
 import ./task_set { TaskId }
 import ./wording { cause_table, cause_text, response_text, task_name }
 
@@ -79,10 +80,20 @@ fn period_text(activation: Activation) -> Text {
   "{start} {activation.release}{overlap}, {end} {activation.end}"
 }
 
-// Lists the activation's ticks in order. Neighboring steps with the same cause share a row.
-pub fn timeline(recording: Recording, task: TaskId, activation: Activation) -> Text {
+// Splits the activation's ticks into steps. Neighboring ticks with the same cause share a step.
+fn timeline_steps(recording: Recording, task: TaskId, activation: Activation) -> List<Step> {
+  claim covers(result, activation.release, activation.end)
+
+  // No row blames a task, a lock or an interrupt for a tick that wasn't its doing.
+  claim every step in result { is_true_throughout(recording, task, activation.turn, step) }
+  claim every i in 1..result.size { result[i - 1].cause != result[i].cause }
+
   var steps = List<Step>(), tick = activation.release
   while tick < activation.end {
+    invariant tick <= activation.end and covers(steps, activation.release, tick)
+    invariant every step in steps { is_true_throughout(recording, task, activation.turn, step) }
+    invariant every i in 1..steps.size { steps[i - 1].cause != steps[i].cause }
+
     step = causes.activation_step(recording, task, activation.turn, tick, activation.end)
     tick = step.end
     if edit steps.last() is some(previous) and previous.cause == step.cause {
@@ -92,8 +103,25 @@ pub fn timeline(recording: Recording, task: TaskId, activation: Activation) -> T
     }
   }
 
+  steps
+}
+
+// Whether the steps go from `start` to `end`, with no tick left out or repeated.
+spec fn covers(steps: [Step], start: Tick, end: Tick) -> Bool {
+  (steps.last()?.end else start) == end and every i, step in steps {
+    step.start < step.end and step.start == if i == 0 { start } else { steps[i - 1].end }
+  }
+}
+
+spec fn is_true_throughout(recording: Recording, task: TaskId, turn: Tick, step: Step) -> Bool {
+  (step.cause is not :running or turn <= step.start)
+    and (step.cause is not :earlier_activation or step.end <= turn)
+    and every tick in step.start..step.end { is_true_of(recording, task, step.cause, tick) }
+}
+
+pub fn timeline(recording: Recording, task: TaskId, activation: Activation) -> Text {
   var rows: List<List<Text>> = [["", "from", "to", "ticks"]]
-  for Step { start, end, cause } in steps {
+  for Step { start, end, cause } in timeline_steps(recording, task, activation) {
     rows.push(["", "{start}", "{end}", "{end - start}", cause_text(recording, task, cause)])
   }
 

@@ -80,3 +80,17 @@ test "a timeline has a row for each change of cause" {
 
     """
 }
+
+test "a timeline starts a new row when the lock changes hands" {
+  recording = recorded(
+    "0 switch low; 0 lock low a; 0 release high 1; 0 switch high; 0 wait high a; 0 switch idle;"
+      + "2 switch low; 2 unlock low a; 2 switch mid; 2 lock mid a; 2 switch idle; 5 end"
+  )
+
+  expect timeline(recording, high, recording.ledgers[high].closed[0]) == """
+      from  to  ticks
+         0   2      2  needs a, held by low; nothing ran
+         2   5      3  needs a, held by mid; nothing ran
+
+    """
+}
