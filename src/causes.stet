@@ -112,6 +112,21 @@ pub fn activation_step(
   step
 }
 
+// Counts the ticks in `start..end` at which the recording bears out `cause`.
+pub spec fn ticks_true(
+  recording: Recording,
+  task: TaskId,
+  cause: Cause,
+  start: Int,
+  end: Int,
+) -> Int {
+  claim result >= 0
+
+  if end <= start or end <= 0 or end > Int.max_value() { return 0 }
+  ticks_true(recording, task, cause, start, end - 1)
+    + Int(is_true_of(recording, task, cause, end - 1))
+}
+
 // Returns how many of an activation's ticks had each cause, in the order that they first came up.
 pub fn shares(recording: Recording, task: TaskId, activation: Activation) -> Map<Cause, Int> {
   // The running and waiting ticks add up to the response time.
@@ -121,6 +136,11 @@ pub fn shares(recording: Recording, task: TaskId, activation: Activation) -> Map
   // It ran for exactly the ticks that its task had the processor, once it was its turn.
   claim (result.get(:running) else 0)
     == ticks_owned(recording.processor.owners, :task(task), activation.turn, activation.end)
+
+  // Nothing is blamed for more ticks than it was really in the way.
+  claim every cause, ticks in result {
+    ticks <= ticks_true(recording, task, cause, activation.release, activation.end)
+  }
 
   shares_between(recording, task, activation.release, activation.turn, activation.end)
 }
@@ -138,6 +158,7 @@ pub fn shares_between(
   claim every _, ticks in result { ticks > 0 }
   claim (result.get(:running) else 0)
     == ticks_owned(recording.processor.owners, :task(task), turn, end)
+  claim every cause, ticks in result { ticks <= ticks_true(recording, task, cause, start, end) }
 
   var ticks = Map<Cause, Int>(), tick = start
   while tick < end {
@@ -145,8 +166,19 @@ pub fn shares_between(
     invariant every _, count in ticks { count > 0 }
     invariant (ticks.get(:running) else 0)
       == ticks_owned(recording.processor.owners, :task(task), turn, tick)
+    invariant every cause, count in ticks {
+      count <= ticks_true(recording, task, cause, start, tick)
+    }
 
     step = activation_step(recording, task, turn, tick, end)
+    prove every cause: Cause {
+      ticks_true(recording, task, cause, start, step.end)
+        >= ticks_true(recording, task, cause, start, tick)
+          + if cause == step.cause { step.end - tick } else { 0 }
+    } by {
+      count_step(recording, task, cause, start, tick, step.end)
+    }
+
     if tick >= turn {
       proof count_stretch(recording.processor.owners, :task(task), turn, tick, step.end)
     }
@@ -156,4 +188,25 @@ pub fn shares_between(
   }
 
   ticks
+}
+
+// More ticks never lower a cause's count, and add their whole number if it's true of them all.
+proof fn count_step(
+  recording: Recording,
+  task: TaskId,
+  cause: Cause,
+  start: Tick,
+  from: Tick,
+  to: Tick,
+) {
+  require start <= from <= to
+
+  spec added =
+    ticks_true(recording, task, cause, start, to) - ticks_true(recording, task, cause, start, from)
+  claim added >= 0
+  claim if every tick in from..to { is_true_of(recording, task, cause, tick) } {
+    added == to - from
+  }
+
+  if from < to { count_step(recording, task, cause, start, from, to - 1) }
 }
