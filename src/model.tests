@@ -8,9 +8,9 @@ import ./processor
 import ./task_set { TaskId }
 import ./wording
 
-const length = 150
+pub const length = 150
 
-fn owner_of(machine: Machine) -> Text {
+pub fn owner_of(machine: Machine) -> Text {
   if not machine.is_recording { return "trace gap" }
   if machine.interrupts.last() is some(name) { return "interrupt {name}" }
   if machine.running is some(task) { "task {task_names[task]}" } else { "idle" }
@@ -18,9 +18,9 @@ fn owner_of(machine: Machine) -> Text {
 
 // One tick of a task that has an open job: its CSV column, its words, and whether it's an
 // inversion.
-data Account { column: Text, words: Text, is_inversion: Bool = false }
+pub data Account { column: Text, words: Text, is_inversion: Bool = false }
 
-fn account(machine: Machine, task: Int, job: Int) -> Account {
+pub fn account(machine: Machine, task: Int, job: Int) -> Account {
   if not machine.is_recording {
     return Account { column: "gap", words: "unknown, in a trace gap" }
   }
@@ -82,9 +82,9 @@ fn account_when_ready(machine: Machine, task: Int) -> Account {
 }
 
 // A job that the trace shows, with an account of each tick that it shows.
-data Seen { job: Job, start: Int, end: Int, accounts: List<Account> }
+pub data Seen { job: Job, start: Int, end: Int, accounts: List<Account> }
 
-fn seen_jobs(bench: Bench, task: Int) -> List<Seen> {
+pub fn seen_jobs(bench: Bench, task: Int) -> List<Seen> {
   var seen = List<Seen>()
   for at, job in bench.jobs {
     if job.task == task and job.first_seen is some(start) and job.last_seen is some(end) {
@@ -96,23 +96,36 @@ fn seen_jobs(bench: Bench, task: Int) -> List<Seen> {
   seen
 }
 
+pub fn Seen.is_whole(self) -> Bool { @job.saw_release and @job.saw_finish }
+
+pub fn touches_gap(bench: Bench, seen: Seen) -> Bool {
+  bench.gap_ticks.any(tick => seen.start <= tick <= seen.end)
+}
+
+pub fn expected_verdict(bench: Bench, seen: Seen) -> Text {
+  if seen.end - seen.start > deadlines[seen.job.task] { return "missed" }
+  if seen.is_whole() and not touches_gap(bench, seen) { "met" } else { "unknown" }
+}
+
+pub fn expected_unseen(bench: Bench, task: Int, seen: [Seen]) -> Int {
+  bench.jobs.count(job => {
+    job.task == task
+      and job.first_seen is none
+      and seen.any(each => each.job.number < job.number)
+      and seen.any(each => each.job.number > job.number)
+  })
+}
+
 fn expected_row(bench: Bench, seen: Seen, columns: [Str]) -> Text {
   Seen { job, start, end, accounts } = seen
-  is_whole = job.saw_release and job.saw_finish
-  verdict = if end - start > deadlines[job.task] {
-    "missed"
-  } else if is_whole and not bench.gap_ticks.any(tick => start <= tick <= end) {
-    "met"
-  } else {
-    "unknown"
-  }
-
+  is_whole = seen.is_whole()
+  verdict = expected_verdict(bench, seen)
   counts = columns.map(column => "{accounts.count(each => each.column == column)}").join(",")
   "{task_names[job.task]},{job.number},{verdict},{start},{end},{end - start},{is_whole},{counts}"
 }
 
 // Returns each episode's activation, start, end and delay.
-fn expected_episodes(bench: Bench, task: Int) -> List<(Int, Int, Int, Int)> {
+pub fn expected_episodes(bench: Bench, task: Int) -> List<(Int, Int, Int, Int)> {
   var found = List<(Int, Int, Int, Int)>(), in_episode = false
   for tick, machine in bench.ticks {
     job = machine.open[task].first() else continue
@@ -129,7 +142,7 @@ fn expected_episodes(bench: Bench, task: Int) -> List<(Int, Int, Int, Int)> {
   found
 }
 
-fn tally(words: [Text]) -> Map<Text, Int> {
+pub fn tally(words: [Text]) -> Map<Text, Int> {
   var counts = Map<Text, Int>()
   for each in words { counts.increment(each) }
   counts
@@ -161,14 +174,7 @@ test "the processor's time, each cause and each episode match the model" (seed: 
         .map(each => (each.activation, Int(each.start), Int(each.end), Int(each.delay)))
       == expected_episodes(bench, task)
 
-    unseen = bench.jobs.count(job => {
-      job.task == task
-        and job.first_seen is none
-        and seen.any(each => each.job.number < job.number)
-        and seen.any(each => each.job.number > job.number)
-    })
-
-    expect recording.ledgers[id].unseen_count() == unseen
+    expect recording.ledgers[id].unseen_count() == expected_unseen(bench, task, seen)
   }
 }
 
