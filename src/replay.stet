@@ -9,14 +9,14 @@ import ./task_set { TaskId, TaskSet }
 import ./verdicts { Verdict }
 
 // All that a trace shows. It covers the ticks in `start..end`.
-pub data Recording {
-  set: TaskSet,
-  ledgers: SideTable<TaskId, Ledger>,
-  locks: Locks,
-  start: Tick = 0,
-  end: Tick = 0,
-  processor: Processor = Processor(),
-  gaps: Gaps = Gaps(),
+pub type Recording {
+  pub readonly set: TaskSet,
+  pub readonly ledgers: SideTable<TaskId, Ledger>,
+  pub readonly locks: Locks,
+  pub readonly start: Tick,
+  pub readonly end: Tick,
+  pub readonly processor: Processor,
+  pub readonly gaps: Gaps,
 }
 
 pub fn Recording.verdict(self, task: TaskId, activation: Activation) -> Verdict {
@@ -30,141 +30,148 @@ type Phase =
   | restating(gap_start: Tick)  // The gap is over, and its `resume` is due on this tick.
   | ended
 
-pub type Replay { recording: Recording, phase: Phase = :not_started }
+pub type Replay {
+  set: TaskSet,
+  ledgers: SideTable<TaskId, Ledger>,
+  locks: Locks,
+  start: Tick = 0,
+  now: Tick = 0,  // the tick of the latest line
+  processor: Processor = Processor(),
+  gaps: Gaps = Gaps(),
+  phase: Phase = :not_started,
+}
 
 pub fn Replay.new(take set: TaskSet) -> Replay {
   ledgers = SideTable<TaskId, Ledger>.filled_by(set.tasks, task => Ledger(task.name))
-  Replay { recording: Recording { locks: Locks(set), set, ledgers } }
+  Replay { locks: Locks(set), set, ledgers }
 }
 
 pub fn Replay.add_line(edit self, line: [u8]) {
-  (tick, event) = events.parse_line(line, @recording.set) else return
+  (tick, event) = events.parse_line(line, @set) else return
   @advance_to(tick)
-  match @phase {
-    :not_started | :recording => @apply(tick, event)
-    :in_gap(start) | :restating(start) => @apply_in_gap(start, tick, event)
-    :ended => refuse("the trace has already ended")
-  }
+  if @gap_start() is some(start) { @apply_in_gap(start, event) } else { @apply(event) }
 }
 
 // Returns none if the trace had no events.
 pub fn Replay.finish(take self) -> Recording? {
   if @phase is :not_started { return none }
-  if @phase is not :ended { @end(@recording.end) }
-  take @recording
+  if @phase is not :ended { @end() }
+  Replay { set, ledgers, locks, start, now, processor, gaps, .. } = take self
+  Recording { set, ledgers, locks, start, end: now, processor, gaps }
+}
+
+// Returns none unless the trace is in a gap.
+fn Replay.gap_start(self) -> Tick? {
+  if @phase is :in_gap(start) | :restating(start) { start } else { none }
 }
 
 fn Replay.advance_to(edit self, tick: Tick) {
   if @phase is :not_started {
-    @recording.start = tick
+    @start = tick
     @phase = :recording
   }
 
-  if tick < @recording.end {
-    refuse("time goes backward, from {@recording.end} to {tick}")
+  if tick < @now { refuse("time goes backward, from {@now} to {tick}") }
+
+  if @phase is :ended { refuse("the trace has already ended") }
+  if @phase is :restating(_) and tick > @now {
+    refuse("expected a resume at {@now}, on the same tick as its state lines")
   }
 
-  if @phase is :restating(_) and tick > @recording.end {
-    refuse("expected a resume at {@recording.end}, on the same tick as its state lines")
-  }
-
-  @recording.end = tick
+  @now = tick
 }
 
-fn Replay.apply(edit self, tick: Tick, event: Event) {
+fn Replay.apply(edit self, event: Event) {
   match event {
-    :release(task, number) => @recording.ledgers[task].release(tick, number)
+    :release(task, number) => @ledgers[task].release(@now, number)
     :finish(task, number) => {
       @check_can_act(task)
-      @recording.ledgers[task].finish(tick, number)
+      @ledgers[task].finish(@now, number)
     }
-    :switch(task) => @recording.processor.switch(tick, task)
-    :enter(interrupt) => @recording.processor.enter(tick, interrupt)
-    :exit(interrupt) => @recording.processor.exit(tick, interrupt)
-    :lock_call(call, task, lock) => @apply_lock_call(tick, call, task, @recording.locks.named(lock))
-    :gap => @begin_gap(tick)
+    :switch(task) => @processor.switch(@now, task)
+    :enter(interrupt) => @processor.enter(@now, interrupt)
+    :exit(interrupt) => @processor.exit(@now, interrupt)
+    :lock_call(call, task, lock) => @apply_lock_call(call, task, @locks.named(lock))
+    :gap => @begin_gap()
     :state(_) | :resume(_) => refuse("there is no gap to resume from")
-    :end => @end(tick)
+    :end => @end()
   }
 }
 
-fn Replay.apply_lock_call(edit self, tick: Tick, call: LockCall, task: TaskId, lock: LockId) {
+fn Replay.apply_lock_call(edit self, call: LockCall, task: TaskId, lock: LockId) {
   match call {
     :lock => {
       // A waiter needn't be running, since the kernel may hand it the lock.
-      if @recording.locks.is_waiting_for(task, lock) {
-        @recording.locks.end_wait(@recording.set, tick, task, lock)
+      if @locks.is_waiting_for(task, lock) {
+        @locks.end_wait(@set, @now, task, lock)
       } else {
         @check_can_act(task)
       }
 
-      @recording.locks.acquire(@recording.set, tick, task, lock)
+      @locks.acquire(@set, @now, task, lock)
     }
     :unlock => {
       @check_can_act(task)
-      @recording.locks.unlock(@recording.set, tick, task, lock)
+      @locks.unlock(@set, @now, task, lock)
     }
     :wait => {
       @check_running(task)
-      if @recording.locks.is_free(lock) {
-        refuse("{@recording.locks.names[lock]} is free, so there is nothing to wait for")
+      if @locks.is_free(lock) {
+        refuse("{@locks.names[lock]} is free, so there is nothing to wait for")
       }
 
-      @recording.locks.wait(@recording.set, tick, task, lock)
+      @locks.wait(@set, @now, task, lock)
     }
-    :timeout => @recording.locks.end_wait(@recording.set, tick, task, lock)
+    :timeout => @locks.end_wait(@set, @now, task, lock)
   }
 }
 
-fn Replay.apply_in_gap(edit self, start: Tick, tick: Tick, event: Event) {
+fn Replay.apply_in_gap(edit self, start: Tick, event: Event) {
   match event {
-    :state(fact) => @restate(start, tick, fact)
-    :resume(task) => @resume(Gap { start, end: tick }, task)
-    :end => @end(tick)
+    :state(fact) => @restate(start, fact)
+    :resume(task) => @resume(start, task)
+    :end => @end()
     else => refuse("expected a resume, since a gap began at {start}")
   }
 }
 
 // Anything may happen in a gap, so nothing is carried across one unless it's stated again.
-fn Replay.begin_gap(edit self, tick: Tick) {
-  @recording.processor.begin_gap(tick)
-  @recording.locks.begin_gap(tick)
-  @phase = :in_gap(tick)
+fn Replay.begin_gap(edit self) {
+  @processor.begin_gap(@now)
+  @locks.begin_gap(@now)
+  @phase = :in_gap(@now)
 }
 
-fn Replay.restate(edit self, gap_start: Tick, tick: Tick, fact: Fact) {
-  edit locks = @recording.locks
+fn Replay.restate(edit self, gap_start: Tick, fact: Fact) {
   match fact {
-    :open(task, number) => @recording.ledgers[task].restate(gap_start, tick, number)
-    :holds(task, lock) => locks.acquire(@recording.set, tick, task, locks.named(lock))
-    :waits(task, lock) => locks.wait(@recording.set, tick, task, locks.named(lock))
-    :inside(interrupt) => @recording.processor.enter(tick, interrupt)
+    :open(task, number) => @ledgers[task].restate(gap_start, @now, number)
+    :holds(task, lock) => @locks.acquire(@set, @now, task, @locks.named(lock))
+    :waits(task, lock) => @locks.wait(@set, @now, task, @locks.named(lock))
+    :inside(interrupt) => @processor.enter(@now, interrupt)
   }
 
   @phase = :restating(gap_start)
 }
 
-fn Replay.resume(edit self, gap: Gap, task: TaskId?) {
-  for edit ledger in @recording.ledgers.items { ledger.resume(gap.start) }
-  @recording.gaps.add(gap)
-  @recording.processor.switch(gap.end, task)
+fn Replay.resume(edit self, gap_start: Tick, task: TaskId?) {
+  for edit ledger in @ledgers.items { ledger.resume(gap_start) }
+  @gaps.add(Gap { start: gap_start, end: @now })
+  @processor.switch(@now, task)
   @phase = :recording
 }
 
-fn Replay.end(edit self, tick: Tick) {
-  gap_start: Tick? = if @phase is :in_gap(start) | :restating(start) { start } else { none }
-  if gap_start is some(start) { @recording.gaps.add(Gap { start, end: tick }) }
-  for edit ledger in @recording.ledgers.items { ledger.end(tick, gap_start) }
+fn Replay.end(edit self) {
+  gap_start = @gap_start()
+  if gap_start is some(start) { @gaps.add(Gap { start, end: @now }) }
+  for edit ledger in @ledgers.items { ledger.end(@now, gap_start) }
   @phase = :ended
 }
 
 fn Replay.check_running(self, task: TaskId) {
-  if @recording.processor.owners.latest() != :task(task) {
-    refuse("{@recording.set.tasks[task].name} isn't running")
-  }
+  if @processor.owners.latest() != :task(task) { refuse("{@set.tasks[task].name} isn't running") }
 }
 
 fn Replay.check_can_act(self, task: TaskId) {
   @check_running(task)
-  @recording.locks.check_not_waiting(@recording.set, task)
+  @locks.check_not_waiting(@set, task)
 }
