@@ -11,6 +11,10 @@ pub type Gaps { pub readonly all: List<Gap> = [] }
 
 pub fn Gaps.new() -> Gaps { Gaps {} }
 
+pub spec fn Gaps.has_tick(self, tick: Int) -> Bool {
+  any gap in @all { gap.start <= tick < gap.end }
+}
+
 pub fn Gaps.add(edit self, gap: Gap) {
   require @all.is_empty() or @all[@all.size - 1].end <= gap.start
   claim @all == old @all + [gap]

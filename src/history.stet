@@ -34,7 +34,15 @@ fn History.index_at(self, tick: Tick) -> Size {
 
 pub fn History.at(self, tick: Tick) -> read T { @changes[@index_at(tick)].value }
 
-pub fn History.latest(self) -> read T { @changes[@changes.size - 1].value }
+pub spec fn History.last_change(self) -> Tick { @changes[@changes.size - 1].tick }
+
+pub fn History.latest(self) -> read T {
+  claim every tick: Tick {
+    if tick >= @last_change() { identical(@at(tick), result) }
+  }
+
+  @changes[@changes.size - 1].value
+}
 
 // A value, and the tick until which it's known to last.
 pub data Stretch<T> { value: read T, end: Tick }

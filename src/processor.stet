@@ -17,6 +17,9 @@ pub type Processor {
 
 pub fn Processor.new() -> Processor { Processor { owners: History(Owner.idle) } }
 
+// Whether it's known what's running, as it isn't in a gap.
+pub spec fn Processor.is_known(self) -> Bool { @dispatched != :gap and @owners.latest() != :gap }
+
 // Inside an interrupt, the switch takes effect when the outermost one exits.
 pub fn Processor.switch(edit self, tick: Tick, task: TaskId?) {
   @dispatched = if task is some(id) { :task(id) } else { :idle }

@@ -18,8 +18,17 @@ pub type Recording {
   pub readonly processor: Processor,
   pub readonly gaps: Gaps,
 }
+  // The gaps that verdicts go by are exactly the ticks that the report gives to a gap.
+  claim every tick in 0..@end { (@processor.owners.at(tick) == :gap) == @gaps.has_tick(tick) }
 
 pub fn Recording.verdict(self, task: TaskId, activation: Activation) -> Verdict {
+  // An activation never meets its deadline if a tick of it, or the one on either side, is in a gap.
+  claim every tick in 0..@end {
+    if @processor.owners.at(tick) == :gap and activation.release - 1 <= tick <= activation.end {
+      result != :met
+    }
+  }
+
   verdicts.verdict(activation, @set.tasks[task].deadline, @gaps)
 }
 
@@ -40,6 +49,23 @@ pub type Replay {
   gaps: Gaps = Gaps(),
   phase: Phase = :not_started,
 }
+  claim @processor.owners.last_change() <= @now
+  claim (@gap_start() else @now) <= @now
+    and every gap in @gaps.all { gap.end <= (@gap_start() else @now) }
+
+  // So far, the gap has owned the ticks of the gaps that are over and of any that isn't, and no
+  // others.
+  claim every tick in 0..@now {
+    (@processor.owners.at(tick) == :gap)
+      == (@gaps.has_tick(tick) or (@gap_start() else @now) <= tick)
+  }
+
+  // That stays true as time goes on, which it can't in the other phases.
+  claim match @phase {
+    :not_started | :recording => @processor.is_known()
+    :in_gap(_) => @processor.owners.latest() == :gap
+    :restating(_) | :ended => true
+  }
 
 pub fn Replay.new(take set: TaskSet) -> Replay {
   ledgers = SideTable<TaskId, Ledger>.filled_by(set.tasks, task => Ledger(task.name))
@@ -82,6 +108,8 @@ fn Replay.advance_to(edit self, tick: Tick) {
 }
 
 fn Replay.apply(edit self, event: Event) {
+  proved require @phase is :recording
+
   match event {
     :release(task, number) => @ledgers[task].release(@now, number)
     :finish(task, number) => {
@@ -127,6 +155,8 @@ fn Replay.apply_lock_call(edit self, call: LockCall, task: TaskId, lock: LockId)
 }
 
 fn Replay.apply_in_gap(edit self, start: Tick, event: Event) {
+  proved require @gap_start() == start
+
   match event {
     :state(fact) => @restate(start, fact)
     :resume(task) => @resume(start, task)
@@ -137,12 +167,16 @@ fn Replay.apply_in_gap(edit self, start: Tick, event: Event) {
 
 // Anything may happen in a gap, so nothing is carried across one unless it's stated again.
 fn Replay.begin_gap(edit self) {
+  proved require @phase is :recording
+
   @processor.begin_gap(@now)
   @locks.begin_gap(@now)
   @phase = :in_gap(@now)
 }
 
 fn Replay.restate(edit self, gap_start: Tick, fact: Fact) {
+  proved require @gap_start() == gap_start
+
   match fact {
     :open(task, number) => @ledgers[task].restate(gap_start, @now, number)
     :holds(task, lock) => @locks.acquire(@set, @now, task, @locks.named(lock))
@@ -154,6 +188,8 @@ fn Replay.restate(edit self, gap_start: Tick, fact: Fact) {
 }
 
 fn Replay.resume(edit self, gap_start: Tick, task: TaskId?) {
+  proved require @gap_start() == gap_start
+
   for edit ledger in @ledgers.items { ledger.resume(gap_start) }
   @gaps.add(Gap { start: gap_start, end: @now })
   @processor.switch(@now, task)
