@@ -27,6 +27,14 @@ pub type Fact =
 pub fn parse_line(line: [u8], set: TaskSet) -> (Tick, Event)? {
   from line
 
+  // No `gap` line is skipped, or taken for another event, and no other line starts a gap.
+  claim if succeeds and words_of(line) returns parts {
+    (result is some((_, :gap))) == (parts is [_, "gap"])
+      and (result is some((_, :resume(_)))) == (parts is [_, "resume", _])
+      and (result is some((_, :end))) == (parts is [_, "end"])
+      and if result is some((at, _)) { parts[0].parse_digits(10) == at } else { parts.is_empty() }
+  }
+
   words = words_of(line)
   tick = parse_number(try words.first())
   event: Event = match words[1..] {

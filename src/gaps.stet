@@ -15,6 +15,9 @@ pub spec fn Gaps.has_tick(self, tick: Int) -> Bool {
   any gap in @all { gap.start <= tick < gap.end }
 }
 
+pub spec fn Gaps.starts(self) -> [Tick] { @all.map(gap => gap.start) }
+pub spec fn Gaps.ends(self) -> [Tick] { @all.map(gap => gap.end) }
+
 pub fn Gaps.add(edit self, gap: Gap) {
   require @all.is_empty() or @all[@all.size - 1].end <= gap.start
   claim @all == old @all + [gap]

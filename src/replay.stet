@@ -67,12 +67,32 @@ pub type Replay {
     :restating(_) | :ended => true
   }
 
+// Where each gap so far starts, including one that isn't over.
+spec fn Replay.gap_starts(self) -> [Tick] {
+  if @gap_start() is some(start) { @gaps.starts() + [start] } else { @gaps.starts() }
+}
+
 pub fn Replay.new(take set: TaskSet) -> Replay {
+  claim result.gap_starts().is_empty()
+
   ledgers = SideTable<TaskId, Ledger>.filled_by(set.tasks, task => Ledger(task.name))
   Replay { locks: Locks(set), set, ledgers }
 }
 
 pub fn Replay.add_line(edit self, line: [u8]) {
+  // Each `gap` line starts a gap on its tick, which lasts until a `resume` or an `end`. No other
+  // line adds a gap, removes one or moves one.
+  claim if succeeds and events.parse_line(line, old @set) returns parsed {
+    if parsed is some((at, what)) {
+      ends_gap = what is :resume(_) or (what is :end and (old self).gap_start() is not none)
+      @now == at
+        and @gap_starts() == (old self).gap_starts() + if what is :gap { [at] } else { [] }
+        and @gaps.ends() == (old @gaps).ends() + if ends_gap { [at] } else { [] }
+    } else {
+      identical(self, old self)
+    }
+  }
+
   (tick, event) = events.parse_line(line, @set) else return
   @advance_to(tick)
   if @gap_start() is some(start) { @apply_in_gap(start, event) } else { @apply(event) }
@@ -80,6 +100,14 @@ pub fn Replay.add_line(edit self, line: [u8]) {
 
 // Returns none if the trace had no events.
 pub fn Replay.finish(take self) -> Recording? {
+  // The recording has every gap. One that's still open lasts to the end.
+  claim if result is some(recording) {
+    recording.end == old @now
+      and recording.gaps.starts() == (old self).gap_starts()
+      and recording.gaps.ends()
+        == (old @gaps).ends() + if (old self).gap_start() is none { [] } else { [old @now] }
+  }
+
   if @phase is :not_started { return none }
   if @phase is not :ended { @end() }
   Replay { set, ledgers, locks, start, now, processor, gaps, .. } = take self
