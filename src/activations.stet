@@ -24,14 +24,28 @@ pub fn Activation.is_whole(self) -> Bool { @saw_release and @ending == :finished
 
 data Open { number: Int, release: Tick, saw_release: Bool }
 
+// A `release` or a `finish` line of the trace.
+pub type Mark = release(number: Int, tick: Tick) | finish(number: Int, tick: Tick)
+
 pub type Ledger {
   name: Text,
   pub readonly closed: List<Activation> = [],
   open: Deque<Open> = Deque(),
-  newest: Int? = none,     // the highest number so far
+  newest: Int? = none,  // the highest number so far
   may_skip: Bool = false,  // Numbers after `newest` may have been used up in a gap.
-  restated: Int? = none,   // the last number that was stated to be open after the current gap
+  restated: Int? = none,  // the last number that was stated to be open after the current gap
+  pub readonly marks: ProofOnly<List<Mark>> = proof_only([]),  // the task's lines so far
 }
+  // No release or finish is made up, moved, or given to another activation.
+  claim every each in @open {
+    not each.saw_release or @marks.has(:release(each.number, each.release))
+  }
+  claim every each in @closed {
+    (not each.saw_release or @marks.has(:release(each.number, each.release)))
+      and (each.ending != :finished or @marks.has(:finish(each.number, each.end)))
+  }
+  claim every method except [release, finish] { @marks == old @marks }
+
   // Only a gap can excuse a skipped number, and not once an activation has been seen after it.
   claim every method except [restate, resume] {
     if @may_skip { old @may_skip }
@@ -59,6 +73,7 @@ pub fn Ledger.release(edit self, tick: Tick, number: Tick) {
     every next: Tick { @may_come_next(next) == (next == number + 1) }
   }
 
+  @marks = proof_only(@marks + [Mark.release(number, tick)])
   @admit(Open { number, release: tick, saw_release: true })
 }
 
@@ -72,6 +87,7 @@ pub fn Ledger.finish(edit self, tick: Tick, number: Tick) {
     refuse("the oldest open activation of {@name} is {oldest.number}")
   }
 
+  @marks = proof_only(@marks + [Mark.finish(number, tick)])
   @close_oldest(tick, :finished)
 }
 
@@ -120,6 +136,8 @@ pub fn Ledger.end(edit self, tick: Tick, gap_start: Tick?) {
 }
 
 fn Ledger.close_all(edit self, tick: Tick, ending: Ending) {
+  proved require ending != :finished
+
   while not @open.is_empty() { @close_oldest(tick, ending) }
 }
 
@@ -130,6 +148,9 @@ pub fn Ledger.unseen_count(self) -> Int {
 }
 
 fn Ledger.admit(edit self, activation: Open) {
+  proved require not activation.saw_release
+    or @marks.has(:release(activation.number, activation.release))
+
   number = activation.number
   if @newest is some(newest) and (number <= newest or (number - 1 > newest and not @may_skip)) {
     refuse("{@name} {number} doesn't follow {@name} {newest}")
@@ -141,6 +162,9 @@ fn Ledger.admit(edit self, activation: Open) {
 }
 
 fn Ledger.close_oldest(edit self, end: Tick, ending: Ending) {
+  proved require ending != :finished
+    or (@open.first() is some(oldest) and @marks.has(:finish(oldest.number, end)))
+
   Open { number, release, saw_release } = @open.pop_front() else panic("an activation is open")
   turn = if @closed.last() is some(previous) { max(release, previous.end) } else { release }
   @closed.push(Activation { number, release, turn, end, saw_release, ending })

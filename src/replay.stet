@@ -1,5 +1,5 @@
 // Replays a trace's events in order, and refuses any that contradicts those before it.
-import ./activations { Activation, Ledger }
+import ./activations { Activation, Ledger, Mark }
 import ./events { Event, Fact, LockCall }
 import ./gaps { Gap, Gaps }
 import ./locks { LockId, Locks }
@@ -28,6 +28,14 @@ pub fn Recording.verdict(self, task: TaskId, activation: Activation) -> Verdict 
       result != :met
     }
   }
+
+  // It's met only if the trace has its release and its finish, within its own task's deadline.
+  claim if result == :met and @ledgers.get(task) is some(ledger) and ledger.closed.has(activation) {
+    ledger.marks.has(:release(activation.number, activation.release))
+      and ledger.marks.has(:finish(activation.number, activation.end))
+  }
+
+  claim (result == :missed) == (activation.end - activation.release > @set.tasks[task].deadline)
 
   verdicts.verdict(activation, @set.tasks[task].deadline, @gaps)
 }
@@ -72,8 +80,23 @@ spec fn Replay.gap_starts(self) -> [Tick] {
   if @gap_start() is some(start) { @gaps.starts() + [start] } else { @gaps.starts() }
 }
 
+// What a line adds to the marks of the task at `index`.
+spec fn marks_of(tick: Tick, event: Event, index: Int) -> [Mark] {
+  match event {
+    :release(task, number) if Int(task) == index => [Mark.release(number, tick)]
+    :finish(task, number) if Int(task) == index => [Mark.finish(number, tick)]
+    else => []
+  }
+}
+
+spec fn adds_marks(before: [Ledger], after: [Ledger], tick: Tick, event: Event) -> Bool {
+  after.size == before.size
+    and every i, ledger in after { ledger.marks == before[i].marks + marks_of(tick, event, i) }
+}
+
 pub fn Replay.new(take set: TaskSet) -> Replay {
   claim result.gap_starts().is_empty()
+  claim every ledger in result.ledgers.items { ledger.marks.is_empty() }
 
   ledgers = SideTable<TaskId, Ledger>.filled_by(set.tasks, task => Ledger(task.name))
   Replay { locks: Locks(set), set, ledgers }
@@ -93,6 +116,11 @@ pub fn Replay.add_line(edit self, line: [u8]) {
     }
   }
 
+  // A task's marks are exactly its `release` and `finish` lines.
+  claim if succeeds and events.parse_line(line, old @set) returns some((at, what)) {
+    adds_marks(old @ledgers.items, @ledgers.items, at, what)
+  }
+
   (tick, event) = events.parse_line(line, @set) else return
   @advance_to(tick)
   if @gap_start() is some(start) { @apply_in_gap(start, event) } else { @apply(event) }
@@ -106,6 +134,13 @@ pub fn Replay.finish(take self) -> Recording? {
       and recording.gaps.starts() == (old self).gap_starts()
       and recording.gaps.ends()
         == (old @gaps).ends() + if (old self).gap_start() is none { [] } else { [old @now] }
+  }
+
+  claim if result is some(recording) {
+    recording.ledgers.items.size == old @ledgers.items.size
+      and every i, ledger in recording.ledgers.items {
+        ledger.marks == (old @ledgers).items[i].marks
+      }
   }
 
   if @phase is :not_started { return none }
@@ -137,6 +172,7 @@ fn Replay.advance_to(edit self, tick: Tick) {
 
 fn Replay.apply(edit self, event: Event) {
   proved require @phase is :recording
+  claim if succeeds { adds_marks(old @ledgers.items, @ledgers.items, @now, event) }
 
   match event {
     :release(task, number) => @ledgers[task].release(@now, number)
@@ -184,6 +220,7 @@ fn Replay.apply_lock_call(edit self, call: LockCall, task: TaskId, lock: LockId)
 
 fn Replay.apply_in_gap(edit self, start: Tick, event: Event) {
   proved require @gap_start() == start
+  claim if succeeds { adds_marks(old @ledgers.items, @ledgers.items, @now, event) }
 
   match event {
     :state(fact) => @restate(start, fact)
