@@ -31,6 +31,10 @@ const bad_input: u8 = 1
 const bad_request: u8 = 2
 const lost_output: u8 = 3
 
+// Nothing is reported until the whole trace has been read, or once any of its lines is refused.
+claim before io.with_stdout(_) { read_trace returned _ and Replay.add_line never failed }
+claim never uses Stdout except [io.with_stdout, cli.read, cli.report]  // cli prints the help.
+
 // Passes each line of a file, or else of standard input, to `add_line`.
 fn read_lines(path: Path?, name: Str, add_line: fn([u8]) fails BadLine) {
   var line_number = 0
