@@ -109,6 +109,15 @@ test "--worst says how many cases to explain" with scenarios {
   })
 }
 
+test "the worst cases say none only if no task has an activation" with scenarios {
+  with_tool(() => {
+    expect run_command("tasks -", input: three_activations).stdout
+      .contains("\nWORST CASES\npitch #2")
+    expect run_command("tasks - --task log", input: three_activations).stdout
+      .contains("\nWORST CASES\nnone\n\nDELAYS")
+  })
+}
+
 test "every episode is counted, and --episodes says how many to explain" with scenarios {
   with_tool(() => {
     trace = """

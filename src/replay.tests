@@ -43,8 +43,24 @@ test "a line that can't be read is refused" {
   expect refusal("1") == "expected an event after the tick"
   expect refusal("1 jump low") == "'jump' isn't an event"
   expect refusal("1 switch") == "expected TICK switch TASK, or TICK switch idle"
+  expect refusal("1 release low") == "expected TICK release TASK NUMBER"
+  expect refusal("1 exit") == "expected TICK exit INTERRUPT"
+  expect refusal("1 wait low a b") == "expected TICK wait TASK LOCK"
+  expect refusal("1 gap 5") == "expected nothing after gap"
+  expect refusal("0 gap; 1 state open low").starts_with("expected open TASK NUMBER, holds")
   expect refusal("1 switch yaw") == "'yaw' isn't in the task file"
   expect refusal("switch low").starts_with("'switch' isn't a whole number")
+}
+
+test "no name that would need quoting gets into the report" {
+  event = each(
+    "enter a,b",
+    "lock low a,b",
+    "state inside a,b",
+    "state holds low a,b",
+    "state waits low a,b",
+  )
+  expect refusal("1 {event}").starts_with("'a,b' isn't a name")
 }
 
 test "an event that contradicts earlier ones is refused" {
