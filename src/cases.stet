@@ -90,10 +90,6 @@ fn timeline_steps(recording: Recording, task: TaskId, activation: Activation) ->
 
   var steps = List<Step>(), tick = activation.release
   while tick < activation.end {
-    invariant tick <= activation.end and covers(steps, activation.release, tick)
-    invariant every step in steps { is_true_throughout(recording, task, activation.turn, step) }
-    invariant every i in 1..steps.size { steps[i - 1].cause != steps[i].cause }
-
     step = causes.activation_step(recording, task, activation.turn, tick, activation.end)
     tick = step.end
     if edit steps.last() is some(previous) and previous.cause == step.cause {

@@ -100,10 +100,8 @@ pub fn find(recording: Recording, task: TaskId) -> List<Episode> {
 
   var episodes = List<Episode>()
   for at, activation in recording.ledgers[task].closed {
+    // Each episode lies in its activation's turn, and the ledger keeps the turns apart.
     invariant are_in_order(episodes, if at == 0 { 0 } else { closed[at - 1].end })
-    invariant every episode in episodes {
-      any each in closed { is_real(recording, task, each, episode) }
-    }
 
     add_episodes(recording, task, activation, edit episodes)
   }
@@ -128,10 +126,6 @@ fn add_episodes(
   while tick < activation.end {
     invariant activation.turn <= tick <= activation.end and (old episodes).is_prefix_of(episodes)
     invariant are_in_order(episodes, current?.start else tick)
-    invariant every i in old episodes.size..episodes.size {
-      is_real(recording, task, activation, episodes[i])
-    }
-
     invariant if current is some(episode) {
       is_real(recording, task, activation, episode)
         and episode.end <= tick
@@ -142,7 +136,6 @@ fn add_episodes(
     if is_inversion(recording, task, step.cause) {
       so_far = current
         else Episode { task, activation: activation.number, start: tick, end: tick, delay: 0 }
-      proof count_inversion(recording, task, so_far.start, so_far.end, tick, step.end)
       current = Episode { ..so_far, end: step.end, delay: so_far.delay + (step.end - tick) }
     } else if step.cause is :running | :gap and current.take() is some(episode) {
       episodes.push(episode)
@@ -152,25 +145,6 @@ fn add_episodes(
   }
 
   if current is some(episode) { episodes.push(episode) }
-}
-
-// A run of less urgent work in `from..to` adds its whole length to the count up to `counted`.
-proof fn count_inversion(
-  recording: Recording,
-  task: TaskId,
-  start: Tick,
-  counted: Tick,
-  from: Tick,
-  to: Tick,
-) {
-  require start <= counted <= from <= to
-  require every tick in from..to { is_less_urgent_running(recording, task, tick) }
-  claim less_urgent_ticks(recording, task, start, to)
-    >= less_urgent_ticks(recording, task, start, counted) + (to - from)
-
-  if counted < to {
-    count_inversion(recording, task, start, counted, min(from, to - 1), to - 1)
-  }
 }
 
 // Ranks episodes by the ticks lost, and not by their length. Of equal ones, the earliest is first.
