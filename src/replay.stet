@@ -173,6 +173,7 @@ fn Replay.advance_to(edit self, tick: Tick) {
 fn Replay.apply(edit self, event: Event) {
   proved require @phase is :recording
   claim if succeeds { adds_marks(old @ledgers.items, @ledgers.items, @now, event) }
+  claim @gaps.all == old @gaps.all and (@gap_start() is not none) == (event is :gap)
 
   match event {
     :release(task, number) => @ledgers[task].release(@now, number)
@@ -220,6 +221,7 @@ fn Replay.apply_lock_call(edit self, call: LockCall, task: TaskId, lock: LockId)
 
 fn Replay.apply_in_gap(edit self, start: Tick, event: Event) {
   proved require @gap_start() == start
+  claim @gap_starts() == (old self).gap_starts()
   claim if succeeds { adds_marks(old @ledgers.items, @ledgers.items, @now, event) }
 
   match event {
