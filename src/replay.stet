@@ -29,6 +29,11 @@ pub fn Recording.verdict(self, task: TaskId, activation: Activation) -> Verdict 
     }
   }
 
+  // Nor does it if it touches a gap that has no ticks.
+  claim every gap in @gaps.all {
+    if gap.start <= activation.end and activation.release <= gap.end { result != :met }
+  }
+
   // It's met only if the trace has its release and its finish, within its own task's deadline.
   claim if result == :met and @ledgers.get(task) is some(ledger) and ledger.closed.has(activation) {
     ledger.marks.has(:release(activation.number, activation.release))
