@@ -68,22 +68,54 @@ system begins with a `gap`, and then these.
 
 ## What's proved and what's tested
 The program first replays the trace into a record of activations, gaps, and who had the processor
-and each lock. These are proved for any such record:
+and each lock. These are proved of the replay, for each line that it's given:
+
+- The record's gaps are exactly the trace's `gap` lines. Each lasts until its `resume` or the end of
+  the trace, and its ticks, and no others, belong to a gap.
+- An activation that touches a gap is never judged to have met its deadline. Nor is one, unless the
+  trace has its own `release` and `finish` lines, within the deadline. Picking the task and the
+  number out of those lines is only tested.
+- Once a task has been released, its next release has to have the next number, unless a gap comes
+  between them. That only a gap lifts this rule is proved for one task's ledger, and that the replay
+  tells the ledger of no gap that didn't happen is only tested.
+- Nothing is reported until the trace has been read, or once a line of it has been refused.
+
+These are proved for any record:
 
 - Every tick has exactly one owner: a task, an interrupt, idle or a gap. Each owner's total is the
-  number of ticks that it had, and the totals add up to the trace's length.
+  number of ticks that it had, and the totals add up to the record's length.
 - An activation's running and waiting ticks add up to its response time, in a case's table and in
-  the CSV. In a case, its running ticks are exactly those that its task had once it was its turn.
-- An activation that touches a gap is never judged to have met its deadline, and the verdicts are
-  exactly as described above.
+  the CSV. In a case, its running ticks are exactly those that its task had once it was its turn,
+  and no tick is in the turns of two of a task's activations.
+- The verdicts are exactly as described above, going by where the record ends each activation.
 - The cause that's found for a run of ticks is true at each of them. In a chain, each task was
   waiting for the named lock, and the next task held it. No chain is cut short, and one that's
-  called a deadlock is a circle.
-- A tick is classed as lost to less urgent work only if a less urgent task had the processor.
+  called a deadlock is a circle. Nobody is blamed for a tick in a gap.
+- No row of a case's or an episode's table has more ticks than its cause was true for. A timeline
+  has each of the activation's ticks once, in order, and each row is true of all of its ticks.
+- An episode lies in one activation's turn, with no tick in a gap and none that the task ran in. It
+  starts and ends with less urgent work, and its loss is at most the ticks that such work had in it.
+  A task's episodes never overlap.
+- No activation has a longer response than the one that's picked for the `worst` column, or is left
+  out of the worst cases for a quicker one. Episodes are ranked by the ticks lost.
 
-The rest is only tested: reading and replaying the trace, refusing a contradictory one, picking the
-worst cases, grouping ticks into episodes, the split between the CSV's columns, and the printed
-text. Besides examples, the tests compare the results with a tick-by-tick model on random traces,
-and check each verdict against what really happened in the gaps.
+The proofs stop at those values. The rest is only tested:
+
+- Reading the files, and replaying switches, interrupts and locks. So "held it", above, means that
+  the record says so.
+- That no activation is dropped, and where one ends if its finish wasn't recorded.
+- Which other lines are refused, and the line number that's given.
+- That no episode or lost tick is missed, the order of ties, `unseen`, and the split between the
+  CSV's columns.
+- Turning the values into the printed report.
+
+Besides examples, the tests compare the whole report, every timeline and the CSV with a tick-by-tick
+model on random traces, and check each verdict against what really happened in the gaps. They also
+compare which lines are refused with a plain referee, on random lines, and on every short trace of
+one task's releases, finishes and gaps.
+
+It isn't proved that the program always finishes. A few facts are checked as it runs, such as that
+an activation's release, turn and end are in order, and it would stop with a panic if one were
+false. The tests report on random accepted traces, however odd, to look for that.
 
 A trace of 10 million events from 30 busy tasks took about 9 seconds and 330 MB.
