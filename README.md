@@ -73,11 +73,10 @@ and each lock. These are proved of the replay, for each line that it's given:
 - The record's gaps are exactly the trace's `gap` lines. Each lasts until its `resume` or the end of
   the trace, and its ticks, and no others, belong to a gap.
 - An activation that touches a gap is never judged to have met its deadline. Nor is one, unless the
-  trace has its own `release` and `finish` lines, within the deadline. Picking the task and the
-  number out of those lines is only tested.
-- Once a task has been released, its next release has to have the next number, unless a gap comes
-  between them. That only a gap lifts this rule is proved for one task's ledger, and that the replay
-  tells the ledger of no gap that didn't happen is only tested.
+  trace has its own `release` and `finish` lines, within the deadline. Parsing those two kinds of
+  line is only tested.
+- After a task's release, its next release has to have the next number. Only the code for the end
+  of a gap can excuse a skip. That this code runs for no other line is only tested.
 - Nothing is reported until the trace has been read, or once a line of it has been refused.
 
 These are proved for any record:
