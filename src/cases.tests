@@ -50,6 +50,16 @@ test "an overlapping activation says how long it was queued" {
     """
 }
 
+test "the end of its time in the queue is a lower bound if the earlier finish wasn't recorded" {
+  queued = "0 switch high; 0 release high 1; 2 release high 2"
+  expect explain_last(
+    high,
+    "{queued}; 3 gap; 90 state open high 2; 90 resume high; 95 finish high 2",
+  ).contains("released at 2, queued until at least 3, finished at 95")
+  expect explain_last(high, "{queued}; 8 end")
+    .contains("released at 2, queued until at least 8, still open when the trace ends at 8")
+}
+
 test "an unknown verdict says why" {
   trace =
     "0 gap; 4 state open high 9; 4 resume high; 5 gap; 6 state open high 9; 6 resume high; 7 gap"
