@@ -1,5 +1,6 @@
 // Compares the program with a plain model, which looks at the bench's own state one tick at a time.
 import ./bench { Bench, Job, Machine, deadlines, lock_names, priorities, run_bench, task_names }
+import ./cases
 import ./causes
 import ./episodes
 import ./helpers { recorded }
@@ -203,6 +204,38 @@ test "no verdict is contradicted by what really happened in the gaps" (seed: u64
       }
       :missed => expect took > deadlines[job.task]
       :unknown => {}
+    }
+  }
+}
+
+// Whether a phrase such as "finished at 9" is true of `job`, going by the bench's own record.
+fn is_true_phrase(bench: Bench, job: Job, phrase: Str) -> Bool {
+  (words, some(digits)) = phrase.cut_last(' ') else return false
+  tick = digits.to_int() else return false
+  previous = bench.jobs.first_where(each => each.task == job.task and each.number == job.number - 1)
+  match words {
+    "released at" => job.release == tick
+    "released in the gap that ends at" => job.release <= tick and bench.gap_ticks.has(job.release)
+    "queued until" => previous?.finish == tick
+    "queued until at least" => previous is some(earlier) and (earlier.finish else length) >= tick
+    "finished at" => job.finish == tick
+    "lost in the gap that starts at" =>
+      (job.finish else length) >= tick and bench.gap_ticks.has(tick)
+    "still open when the trace ends at" => job.finish is none and tick == length
+    else => false
+  }
+}
+
+test "no time that a case gives is contradicted by what really happened" (seed: u64) {
+  bench = run_bench(seed, length)
+  recording = recorded(bench.lines.join(";"))
+  for job in bench.jobs {
+    task = TaskId(job.task)
+    activation =
+      recording.ledgers[task].closed.first_where(each => each.number == job.number) else continue
+    explanation = cases.explain(recording, task, activation)
+    for phrase in explanation.lines()[1].split(',') {
+      expect is_true_phrase(bench, job, phrase.trim())
     }
   }
 }
