@@ -60,6 +60,8 @@ system begins with a `gap`, and then these.
 - **unseen** counts activations that began and ended inside gaps, going by the skipped numbers.
 - A response such as `45+` is a lower bound, since its release or finish wasn't recorded. In the
   CSV, `whole` is then false.
+- An activation is **queued** until the one before it finishes. If that finish wasn't recorded, the
+  case says "queued until at least".
 - An **episode** runs from the first tick that a task loses to a less urgent one, to the last such
   tick before it next runs. Its table shows everything that the task waited for in that time.
 - The CSV's last eight columns add up to `response`. `blocked` is time behind a lock, `preempted`

@@ -15,6 +15,7 @@ pub data Activation {
   end: Tick,
   saw_release: Bool,
   ending: Ending,
+  queued_behind: Ending?,  // how the one before it ended, if that was after this one's release
 } where release <= turn <= end
 
 // Unless the activation is whole, its real response time is at least this.
@@ -166,6 +167,11 @@ fn Ledger.close_oldest(edit self, end: Tick, ending: Ending) {
     or (@open.first() is some(oldest) and @marks.has(:finish(oldest.number, end)))
 
   Open { number, release, saw_release } = @open.pop_front() else panic("an activation is open")
-  turn = if @closed.last() is some(previous) { max(release, previous.end) } else { release }
-  @closed.push(Activation { number, release, turn, end, saw_release, ending })
+  var turn = release, queued_behind: Ending? = none
+  if @closed.last() is some(previous) and previous.end > release {
+    turn = previous.end
+    queued_behind = previous.ending
+  }
+
+  @closed.push(Activation { number, release, turn, end, saw_release, ending, queued_behind })
 }

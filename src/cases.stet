@@ -71,10 +71,10 @@ fn period_text(activation: Activation) -> Text {
     :cut_off => "still open when the trace ends at"
   }
 
-  overlap = if activation.turn == activation.release {
-    ""
-  } else {
-    ", queued until {activation.turn}"
+  overlap = match activation.queued_behind {
+    none => ""
+    some(:finished) => ", queued until {activation.turn}"
+    some(:lost | :cut_off) => ", queued until at least {activation.turn}"
   }
 
   "{start} {activation.release}{overlap}, {end} {activation.end}"

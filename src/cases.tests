@@ -52,10 +52,9 @@ test "an overlapping activation says how long it was queued" {
 
 test "the end of its time in the queue is a lower bound if the earlier finish wasn't recorded" {
   queued = "0 switch high; 0 release high 1; 2 release high 2"
-  expect explain_last(
-    high,
-    "{queued}; 3 gap; 90 state open high 2; 90 resume high; 95 finish high 2",
-  ).contains("released at 2, queued until at least 3, finished at 95")
+  across_gap = "{queued}; 3 gap; 90 state open high 2; 90 resume high; 95 finish high 2"
+  expect explain_last(high, across_gap)
+    .contains("released at 2, queued until at least 3, finished at 95")
   expect explain_last(high, "{queued}; 8 end")
     .contains("released at 2, queued until at least 8, still open when the trace ends at 8")
 }

@@ -91,7 +91,7 @@ fn expected_case(bench: Bench, jobs: [Seen], at: Int) -> List<Text> {
   Seen { job, start, end, accounts } = jobs[at]
   released = if job.saw_release { "released at" } else { "released in the gap that ends at" }
   queued = if at > 0 and jobs[at - 1].end > start {
-    ", queued until {jobs[at - 1].end}"
+    ", queued until {if jobs[at - 1].job.saw_finish { "" } else { "at least " }}{jobs[at - 1].end}"
   } else {
     ""
   }
