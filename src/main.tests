@@ -223,6 +223,16 @@ test "--activation explains one activation, with its timeline" with scenarios {
   })
 }
 
+test "--activation takes the largest number that a trace may have" with scenarios {
+  with_tool(() => {
+    last = Int.max_value()
+    expect run_command(
+      "tasks - --task pitch --activation {last}",
+      input: "0 release pitch {last}",
+    ).stdout.starts_with("pitch #{last}: unknown")
+  })
+}
+
 test "a bad trace is named, with the line, and nothing is reported" with scenarios {
   with_tool(() => {
     write_file("backward", "# bench 4\n9 switch log\n8 end\n")
