@@ -1,5 +1,6 @@
 // These tests run the real main on a simulated machine.
 import server/scenarios { CommandResult, run_command, write_file }
+import ./syntax { Tick }
 
 const task_file = "log priority 1 deadline 900\npitch priority 30 deadline 40\n"
 
@@ -230,6 +231,16 @@ test "--activation takes the largest number that a trace may have" with scenario
       "tasks - --task pitch --activation {last}",
       input: "0 release pitch {last}",
     ).stdout.starts_with("pitch #{last}: unknown")
+  })
+}
+
+test "any activation that the report names can be asked for" (number: Tick) with scenarios {
+  with_tool(() => {
+    trace = "0 switch pitch\n0 release pitch {number}\n9 finish pitch {number}\n"
+    title = "pitch #{number}: met its deadline of 40, with 31 to spare\n"
+    expect run_command("tasks -", input: trace).stdout.contains(title)
+    expect run_command("tasks - --task pitch --activation {number}", input: trace).stdout
+      .starts_with(title)
   })
 }
 
