@@ -6,7 +6,7 @@ import ./cases
 import ./listing
 import ./replay { Recording, Replay }
 import ./report
-import ./syntax { BadLine }
+import ./syntax { BadLine, Tick }
 import ./task_set { TaskId, TaskSet }
 
 // Explains the slowest responses in a scheduler trace.
@@ -16,7 +16,7 @@ data Options {
   worst: Size = 1,        // explain the N longest responses of each task
   episodes: Size = 1,     // explain each task's N worst delays by less urgent work
   task: Text?,            // report on this task alone
-  activation: Size?,      // explain only activation N of --task, with its timeline
+  activation: Tick?,      // explain only activation N of --task, with its timeline
   list: Bool,             // print every activation as CSV, in place of the report
 }
   where activation is none or task is not none, "--activation needs --task",
