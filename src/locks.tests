@@ -1,3 +1,4 @@
+import sim
 import ./helpers { high, low, recorded, refusal }
 
 const a = LockId(0)
@@ -50,4 +51,9 @@ test "a task that waits for a lock can do nothing else" {
   expect refusal(
     "0 release high 1; 0 switch high; 0 lock high d; {contended}; 3 lock low b; 3 switch high; 3 {event}"
   ) == "high is still waiting for a"
+}
+
+test "a task that never unlocks doesn't use more memory for each lock that it takes" {
+  trace = List.filled_by(4000, n => "{n} lock low buffer{n}").join(";")
+  expect sim.bytes_allocated(() => { _ = recorded("0 switch low; {trace}") }) < 4000 * 2000
 }
