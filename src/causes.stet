@@ -80,9 +80,9 @@ pub fn task_step(recording: Recording, task: TaskId, start: Tick, limit: Tick) -
     _ if chain.is_deadlock => :deadlocked(take chain.links)
     _ if not chain.links.is_empty() => :blocked(take chain.links, owner)
     :task(other) if recording.set.is_less_urgent(other, than: task) => {
-      held = recording.locks.held[other].stretch(start, end)
-      end = held.end
-      :passed_over(other, held.value)
+      held = recording.locks.held[other]
+      end = held.same_until(start, end)
+      :passed_over(other, held.at(start))
     }
     :task(other) => :preempted(other)
     :interrupt(interrupt) => :interrupted(interrupt)

@@ -1,5 +1,6 @@
 // Who held each lock at each tick, and who waited for it.
 import ./history { History }
+import ./holdings { Holdings }
 import ./syntax { Tick, refuse }
 import ./task_set { TaskId, TaskSet }
 
@@ -10,13 +11,13 @@ pub type Locks {
   ids: Map<Text, LockId> = Map(),
   pub readonly holder: SideTable<LockId, History<TaskId?>> = SideTable.new(),
   pub readonly wanted: SideTable<TaskId, History<LockId?>>,
-  pub readonly held: SideTable<TaskId, History<List<LockId>>>,  // in the order they were taken
+  pub readonly held: SideTable<TaskId, Holdings>,
 }
 
 pub fn Locks.new(set: TaskSet) -> Locks {
   Locks {
     wanted: SideTable.filled(set.tasks, History<LockId?>.new(none)),
-    held: SideTable.filled(set.tasks, History(List<LockId>())),
+    held: SideTable.filled(set.tasks, Holdings()),
   }
 }
 
@@ -42,14 +43,14 @@ pub fn Locks.acquire(edit self, set: TaskSet, tick: Tick, task: TaskId, lock: Lo
   }
 
   @holder[lock].set(tick, task)
-  @held[task].set(tick, @held[task].latest() + [lock])
+  @held[task].add(tick, lock)
 }
 
 // Locks may be unlocked in any order.
 pub fn Locks.unlock(edit self, set: TaskSet, tick: Tick, task: TaskId, lock: LockId) {
   if @holder[lock].latest() != task { refuse("{set.tasks[task].name} doesn't hold {@names[lock]}") }
   @holder[lock].set(tick, none)
-  @held[task].set(tick, @held[task].latest().filter(each => each != lock))
+  @held[task].remove(tick, lock)
 }
 
 // A task that was woken, and finds that the lock has been taken again, may repeat its wait.
@@ -80,7 +81,9 @@ pub fn Locks.begin_gap(edit self, tick: Tick) {
   }
 
   for edit held in @held.items {
-    for lock in held.latest() { @holder[lock].set(tick, none) }
-    if not held.latest().is_empty() { held.set(tick, []) }
+    for lock in held.latest() {
+      @holder[lock].set(tick, none)
+      held.remove(tick, lock)
+    }
   }
 }
