@@ -86,8 +86,10 @@ These are proved for any record:
 - Every tick has exactly one owner: a task, an interrupt, idle or a gap. Each owner's total is the
   number of ticks that it had, and the totals add up to the record's length.
 - An activation's running and waiting ticks add up to its response time, in a case's table and in
-  the CSV. In a case, its running ticks are exactly those that its task had once it was its turn,
-  and no tick is in the turns of two of a task's activations.
+  the CSV. Its turn starts at its release, or when the one before it ends if that's later, and no
+  tick is in two of a task's turns. In a case, its running ticks are exactly those that its task had
+  in its turn, and the task's ticks before that are exactly those "behind its own earlier
+  activation".
 - The verdicts are exactly as described above, going by where the record ends each activation.
 - The cause that's found for a run of ticks is true at each of them. In a chain, each task was
   waiting for the named lock, and the next task held it. No chain is cut short, and one that's

@@ -58,6 +58,16 @@ pub type Ledger {
     every j in i + 1..@closed.size { @closed[i].end <= @closed[j].turn }
   }
 
+  // An activation is queued only while the one before it is open, so none of its own running is put
+  // down to that one.
+  claim every i, each in @closed {
+    if i > 0 and each.release < @closed[i - 1].end {
+      each.turn == @closed[i - 1].end and each.queued_behind == @closed[i - 1].ending
+    } else {
+      each.turn == each.release and each.queued_behind is none
+    }
+  }
+
 pub fn Ledger.new(take name: Text) -> Ledger { Ledger { name } }
 
 // Whether `number` may be the task's next new activation.

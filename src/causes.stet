@@ -137,6 +137,10 @@ pub fn shares(recording: Recording, task: TaskId, activation: Activation) -> Map
   claim (result.get(:running) else 0)
     == ticks_owned(recording.processor.owners, :task(task), activation.turn, activation.end)
 
+  // Its task's ticks before that, and no others, were for earlier activations.
+  claim (result.get(:earlier_activation) else 0)
+    == ticks_owned(recording.processor.owners, :task(task), activation.release, activation.turn)
+
   // Nothing is blamed for more ticks than it was really in the way.
   claim every cause, ticks in result {
     ticks <= ticks_true(recording, task, cause, activation.release, activation.end)
@@ -158,6 +162,8 @@ pub fn shares_between(
   claim every _, ticks in result { ticks > 0 }
   claim (result.get(:running) else 0)
     == ticks_owned(recording.processor.owners, :task(task), turn, end)
+  claim (result.get(:earlier_activation) else 0)
+    == ticks_owned(recording.processor.owners, :task(task), start, turn)
   claim every cause, ticks in result { ticks <= ticks_true(recording, task, cause, start, end) }
 
   var ticks = Map<Cause, Int>(), tick = start
@@ -166,6 +172,8 @@ pub fn shares_between(
     invariant every _, count in ticks { count > 0 }
     invariant (ticks.get(:running) else 0)
       == ticks_owned(recording.processor.owners, :task(task), turn, tick)
+    invariant (ticks.get(:earlier_activation) else 0)
+      == ticks_owned(recording.processor.owners, :task(task), start, min(tick, turn))
     invariant every cause, count in ticks {
       count <= ticks_true(recording, task, cause, start, tick)
     }
@@ -181,6 +189,8 @@ pub fn shares_between(
 
     if tick >= turn {
       proof count_stretch(recording.processor.owners, :task(task), turn, tick, step.end)
+    } else {
+      proof count_stretch(recording.processor.owners, :task(task), start, tick, step.end)
     }
 
     ticks.get_or_insert(step.cause, 0) += step.end - tick
