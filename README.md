@@ -99,6 +99,8 @@ These are proved for any record:
 - An episode lies in one activation's turn, with no tick in a gap and none that the task ran in. It
   starts and ends with less urgent work, and its loss is at most the ticks that such work had in it.
   A task's episodes never overlap.
+- Each tick of an activation's turn in which a less urgent task ran is in an episode, and counts
+  toward its loss, unless the task was behind a circle of waits.
 - No activation has a longer response than the one that's picked for the `worst` column, or is left
   out of the worst cases for a quicker one. Episodes are ranked by the ticks lost.
 
@@ -108,8 +110,9 @@ The proofs stop at those values. The rest is only tested:
   the record says so.
 - That no activation is dropped, and where one ends if its finish wasn't recorded.
 - Which other lines are refused, and the line number that's given.
-- That no episode or lost tick is missed, the order of ties, `unseen`, and the split between the
-  CSV's columns.
+- That one delay isn't split into several episodes, and that a deadlock's ticks are left out of a
+  loss.
+- The order of ties, `unseen`, and the split between the CSV's columns.
 - Turning the values into the printed report.
 
 Besides examples, the tests compare the whole report, every timeline and the CSV with a tick-by-tick

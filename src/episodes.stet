@@ -31,6 +31,35 @@ spec fn less_urgent_ticks(recording: Recording, task: TaskId, start: Int, end: I
     + Int(is_less_urgent_running(recording, task, end - 1))
 }
 
+// Whether a less urgent task ran at `tick`, and `task` wasn't behind a circle of waits.
+spec fn is_lost(recording: Recording, task: TaskId, tick: Int) -> Bool {
+  is_less_urgent_running(recording, task, tick) and every cause: Cause {
+    if cause is :deadlocked(_) { not is_true_of(recording, task, cause, tick) }
+  }
+}
+
+spec fn lost_ticks(recording: Recording, task: TaskId, start: Int, end: Int) -> Int {
+  decreases max(0, end - start)
+
+  if end <= start { return 0 }
+  lost_ticks(recording, task, start, end - 1) + Int(is_lost(recording, task, end - 1))
+}
+
+// Whether each tick that `task` lost in `start..end` is in one of the episodes.
+spec fn misses_none(
+  recording: Recording,
+  task: TaskId,
+  episodes: [Episode],
+  start: Tick,
+  end: Tick,
+) -> Bool {
+  every tick in start..end {
+    if is_lost(recording, task, tick) {
+      any episode in episodes { episode.start <= tick < episode.end }
+    }
+  }
+}
+
 // Whether the recording bears out that `activation` of `task` lost `episode.delay` ticks.
 spec fn is_real(
   recording: Recording,
@@ -43,6 +72,7 @@ spec fn is_real(
     and episode.activation == activation.number
     and activation.turn <= start < end <= activation.end
     and 0 < delay <= less_urgent_ticks(recording, task, start, end)
+    and delay >= lost_ticks(recording, task, start, end)
     and is_less_urgent_running(recording, task, start)
     and is_less_urgent_running(recording, task, end - 1)
     and is_waiting(recording, task, start, end)
@@ -73,6 +103,11 @@ pub fn is_inversion(recording: Recording, task: TaskId, cause: Cause) -> Bool {
     }
   }
 
+  // Any tick that one had is an inversion, except in a deadlock.
+  claim every tick: Tick {
+    if is_lost(recording, task, tick) and is_true_of(recording, task, cause, tick) { result }
+  }
+
   match cause {
     :passed_over(_, _) => true
     :blocked(_, meanwhile) =>
@@ -95,6 +130,11 @@ pub fn find(recording: Recording, task: TaskId) -> List<Episode> {
     any activation in closed { is_real(recording, task, activation, episode) }
   }
 
+  // No delay by less urgent work goes unreported.
+  claim every activation in closed {
+    misses_none(recording, task, result, activation.turn, activation.end)
+  }
+
   // No tick is in two episodes.
   claim are_in_order(result, Int.max_value())
 
@@ -102,6 +142,9 @@ pub fn find(recording: Recording, task: TaskId) -> List<Episode> {
   for at, activation in recording.ledgers[task].closed {
     // Each episode lies in its activation's turn, and the ledger keeps the turns apart.
     invariant are_in_order(episodes, if at == 0 { 0 } else { closed[at - 1].end })
+    invariant every i in 0..at {
+      misses_none(recording, task, episodes, closed[i].turn, closed[i].end)
+    }
 
     add_episodes(recording, task, activation, edit episodes)
   }
@@ -122,20 +165,26 @@ fn add_episodes(
     is_real(recording, task, activation, episodes[i])
   }
 
+  claim misses_none(recording, task, episodes, activation.turn, activation.end)
+
   var current: Episode? = none, tick = activation.turn
   while tick < activation.end {
     invariant activation.turn <= tick <= activation.end and (old episodes).is_prefix_of(episodes)
     invariant are_in_order(episodes, current?.start else tick)
+    invariant misses_none(recording, task, episodes, activation.turn, current?.start else tick)
     invariant if current is some(episode) {
       is_real(recording, task, activation, episode)
         and episode.end <= tick
         and is_waiting(recording, task, episode.start, tick)
+        and every later in episode.end..tick { not is_lost(recording, task, later) }
     }
 
     step = causes.task_step(recording, task, tick, activation.end)
     if is_inversion(recording, task, step.cause) {
       so_far = current
         else Episode { task, activation: activation.number, start: tick, end: tick, delay: 0 }
+      proof count_more(recording, task, so_far.start, so_far.end, tick)
+      proof count_more(recording, task, so_far.start, tick, step.end)
       current = Episode { ..so_far, end: step.end, delay: so_far.delay + (step.end - tick) }
     } else if step.cause is :running | :gap and current.take() is some(episode) {
       episodes.push(episode)
@@ -145,6 +194,24 @@ fn add_episodes(
   }
 
   if current is some(episode) { episodes.push(episode) }
+}
+
+// What the ticks in `from..to` can add to the two counts that bound an episode's delay.
+proof fn count_more(recording: Recording, task: TaskId, start: Tick, from: Tick, to: Tick) {
+  require start <= from <= to
+
+  spec lost = lost_ticks(recording, task, start, to) - lost_ticks(recording, task, start, from)
+  claim lost <= to - from
+  claim if every tick in from..to { not is_lost(recording, task, tick) } { lost == 0 }
+
+  spec ran =
+    less_urgent_ticks(recording, task, start, to) - less_urgent_ticks(recording, task, start, from)
+  claim ran >= 0
+  claim if every tick in from..to { is_less_urgent_running(recording, task, tick) } {
+    ran == to - from
+  }
+
+  if from < to { count_more(recording, task, start, from, to - 1) }
 }
 
 // Ranks episodes by the ticks lost, and not by their length. Of equal ones, the earliest is first.
