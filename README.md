@@ -120,8 +120,10 @@ model on random traces, and check each verdict against what really happened in t
 compare which lines are refused with a plain referee, on random lines, and on every short trace of
 one task's releases, finishes and gaps.
 
-It isn't proved that the program always finishes. A few facts are checked as it runs, such as that
-an activation's release, turn and end are in order, and it would stop with a panic if one were
-false. The tests report on random accepted traces, however odd, to look for that.
+Replaying a line, explaining an activation, adding up its CSV row and finding a task's episodes are
+proved never to loop for ever, even in a deadlock. It isn't proved that the program never panics. A
+few facts are checked as it runs, such as that an activation's release, turn and end are in order,
+and it would stop with a panic if one were false. The tests report on random accepted traces,
+however odd, to look for that.
 
 A trace of 10 million events from 30 busy tasks took about 9 seconds and 330 MB.

@@ -48,6 +48,7 @@ pub spec fn is_circle(task: TaskId, links: [Link]) -> Bool {
 // Returns the chain that `task` is behind at `start`. `owner` has the processor until `limit`.
 pub fn follow(locks: Locks, task: TaskId, owner: Owner, start: Tick, limit: Tick) -> Chain {
   require start < limit
+  claim terminates
   claim start < result.end <= limit
   claim every tick in start..result.end { is_chain(locks, task, result.links, tick) }
 
@@ -58,10 +59,14 @@ pub fn follow(locks: Locks, task: TaskId, owner: Owner, start: Tick, limit: Tick
     every tick in start..result.end { is_complete(locks, task, result.links, owner, tick) }
   }
 
+  // The walk ends, since it never passes a holder twice, and there are only so many.
+  spec task_ids = 1 << 32
   var links = List<Link>(), waiter = task, end = limit
   while owner != :task(waiter) {
     invariant start < end <= limit and waiter == reached(task, links, links.size)
     invariant every tick in start..end { is_chain(locks, task, links, tick) }
+    invariant links.all_distinct(link => Int(link.holder))
+    decreases task_ids - links.size
 
     wanted = locks.wanted[waiter].stretch(start, end)
     end = wanted.end
@@ -73,6 +78,7 @@ pub fn follow(locks: Locks, task: TaskId, owner: Owner, start: Tick, limit: Tick
     is_deadlock = holder == task or links.any(link => link.holder == holder)
     links.push(Link { lock, holder })
     if is_deadlock { return Chain { links, is_deadlock, end } }
+    proof pigeonhole_in_range(links, link => Int(link.holder), 0, task_ids)
     waiter = holder
   }
 

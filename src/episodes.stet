@@ -124,6 +124,8 @@ pub fn is_inversion(recording: Recording, task: TaskId, cause: Cause) -> Bool {
 
 // Returns the task's episodes in order of time.
 pub fn find(recording: Recording, task: TaskId) -> List<Episode> {
+  claim terminates
+
   // An episode counts only ticks in which a less urgent task ran while a more urgent one waited.
   spec closed = recording.ledgers[task].closed
   claim every episode in result {

@@ -50,6 +50,7 @@ type Window { start: Tick = 0, end: Tick = 0, totals: Totals = Totals {} }
 // Moves the window to `activation`, from the one before it.
 fn Window.slide(take self, recording: Recording, task: TaskId, activation: Activation) -> Window {
   require @start <= activation.release and activation.turn == max(activation.release, @end)
+  claim terminates
 
   // The running and waiting ticks add up to the response time.
   claim total(result.totals) == activation.end - activation.release

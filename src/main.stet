@@ -75,6 +75,8 @@ fn choose_tasks(set: TaskSet, name: Text?) -> List<TaskId> {
 }
 
 fn explain_one(recording: Recording, task: TaskId, number: Int) -> Text {
+  claim terminates
+
   activation = recording.ledgers[task].closed.first_where(each => each.number == number) else {
     name = recording.set.tasks[task].name
     fail Stop {

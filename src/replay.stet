@@ -108,6 +108,8 @@ pub fn Replay.new(take set: TaskSet) -> Replay {
 }
 
 pub fn Replay.add_line(edit self, line: [u8]) {
+  claim terminates
+
   // Each `gap` line starts a gap on its tick, which lasts until a `resume` or an `end`. No other
   // line adds a gap, removes one or moves one.
   claim if succeeds and events.parse_line(line, old @set) returns parsed {
@@ -133,6 +135,8 @@ pub fn Replay.add_line(edit self, line: [u8]) {
 
 // Returns none if the trace had no events.
 pub fn Replay.finish(take self) -> Recording? {
+  claim terminates
+
   // The recording has every gap. One that's still open lasts to the end.
   claim if result is some(recording) {
     recording.end == old @now
