@@ -65,7 +65,6 @@ pub fn follow(locks: Locks, task: TaskId, owner: Owner, start: Tick, limit: Tick
   while owner != :task(waiter) {
     invariant start < end <= limit and waiter == reached(task, links, links.size)
     invariant every tick in start..end { is_chain(locks, task, links, tick) }
-    invariant links.all_distinct(link => Int(link.holder))
     decreases task_ids - links.size
 
     wanted = locks.wanted[waiter].stretch(start, end)

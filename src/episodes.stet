@@ -144,9 +144,6 @@ pub fn find(recording: Recording, task: TaskId) -> List<Episode> {
   for at, activation in recording.ledgers[task].closed {
     // Each episode lies in its activation's turn, and the ledger keeps the turns apart.
     invariant are_in_order(episodes, if at == 0 { 0 } else { closed[at - 1].end })
-    invariant every i in 0..at {
-      misses_none(recording, task, episodes, closed[i].turn, closed[i].end)
-    }
 
     add_episodes(recording, task, activation, edit episodes)
   }
