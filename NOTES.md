@@ -13,6 +13,16 @@ SPEC.md is a brief, so these were decided here. The owner may want them otherwis
 - **Can a task suspend itself in the middle of an activation?** The brief lists no such event, so a
   released task is taken to be ready unless it waits for a lock. If one does sleep, less urgent work
   that runs meanwhile is reported as delaying it.
+- **Does an episode go by who ran, or by who held the lock?** Taken as who ran. So a task that waits
+  for a less urgent holder while the processor is idle has no episode, though its case names the
+  holder. And one that waits for a more urgent holder, while unrelated background work runs, has
+  one. The alternative is to count the ticks in which the chain has a less urgent holder.
+- **Is a task that keeps the processor while it waits for a lock doing its own work?** Taken as yes,
+  which suits the few ticks before a switch. But a task that spins on a lock, or whose switch wasn't
+  logged, is shown as running throughout. The alternative is to show those ticks as blocked.
+- **Is a trace with no `end` line complete?** Taken as yes. So one that was cut short, as when the
+  writer of a pipe dies, gets a report on its first part with no warning. The alternative is to
+  refuse it, or to say so in the report.
 
 ## Rules that must always hold
 1. Every tick belongs to exactly one task, interrupt, idle period or trace gap.

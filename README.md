@@ -126,4 +126,9 @@ few facts are checked as it runs, such as that an activation's release, turn and
 and it would stop with a panic if one were false. The tests report on random accepted traces,
 however odd, to look for that.
 
-A trace of 10 million events from 30 busy tasks took about 9 seconds and 330 MB.
+## Time and memory
+A trace of 10 million events from 30 busy tasks that contend for 200 locks took about 17 seconds and
+360 MB. The replay's memory is in proportion to the trace. The time is roughly the events times the
+tasks that wait through them, and more where hundreds of locks are in one chain or held by one task.
+Each case that's explained is read through separately, so to see all the activations of a task that
+has fallen thousands behind, use `--list` and not a huge `--worst`.
