@@ -59,12 +59,14 @@ pub fn follow(locks: Locks, task: TaskId, owner: Owner, start: Tick, limit: Tick
     every tick in start..result.end { is_complete(locks, task, result.links, owner, tick) }
   }
 
-  // The walk ends, since it never passes a holder twice, and there are only so many.
   spec task_ids = 1 << 32
   var links = List<Link>(), waiter = task, end = limit
   while owner != :task(waiter) {
     invariant start < end <= limit and waiter == reached(task, links, links.size)
     invariant every tick in start..end { is_chain(locks, task, links, tick) }
+
+    // The walk ends, since it never passes a holder twice, and there are only so many.
+    invariant links.all_distinct(link => Int(link.holder))
     decreases task_ids - links.size
 
     wanted = locks.wanted[waiter].stretch(start, end)
