@@ -45,14 +45,15 @@ The trace begins on its first event's tick, with the processor idle and nothing 
 | `enter IRQ`, `exit IRQ` | An interrupt starts or ends. They may nest. |
 | `lock TASK LOCK`, `unlock TASK LOCK` | The task gets the lock, which ends any wait for it, or gives it up. |
 | `wait TASK LOCK`, `timeout TASK LOCK` | The task starts to wait for a lock that's held, or stops without getting it. |
+| `sleep TASK WHAT`, `wake TASK` | The task suspends itself on WHAT, a name such as `dma`, and keeps its locks. Or its sleep ends. |
 | `gap` | Events may be lost from this tick on. |
 | `resume TASK`, `resume idle` | The gap is over, and this is what's dispatched. |
 | `end` | The trace ends. Without this, it ends at its last event. |
 
 Nothing is assumed across a gap. Just before a `resume`, on the same tick, the recorder says what
 is so: `state open TASK N` for each unfinished activation, oldest first, `state holds TASK LOCK`,
-`state waits TASK LOCK`, and `state inside IRQ`, outermost first. A recording that joins a running
-system begins with a `gap`, and then these.
+`state waits TASK LOCK`, `state sleeps TASK WHAT`, and `state inside IRQ`, outermost first. A
+recording that joins a running system begins with a `gap`, and then these.
 
 ## Reading the output
 - **met**: the release and finish were recorded, within the deadline, and no gap touches them or

@@ -9,6 +9,8 @@ pub type Event =
   | enter(interrupt: Str)
   | exit(interrupt: Str)
   | lock_call(call: LockCall, task: TaskId, lock: Str)
+  | sleep(task: TaskId, reason: Str)
+  | wake(task: TaskId)
   | gap
   | state(Fact)
   | resume(TaskId?)
@@ -21,6 +23,7 @@ pub type Fact =
   | open(task: TaskId, number: Tick)
   | holds(task: TaskId, lock: Str)
   | waits(task: TaskId, lock: Str)
+  | sleeps(task: TaskId, reason: Str)
   | inside(interrupt: Str)
 
 // Returns none for a line that's blank or only a comment.
@@ -45,10 +48,13 @@ pub fn parse_line(line: [u8], set: TaskSet) -> (Tick, Event)? {
     ["exit", interrupt] => :exit(parse_name(interrupt))
     [verb, task, lock] if LockCall.from_name(verb) is some(call) =>
       :lock_call(call, parse_task(task, set), parse_name(lock))
+    ["sleep", task, reason] => :sleep(parse_task(task, set), parse_name(reason))
+    ["wake", task] => :wake(parse_task(task, set))
     ["gap"] => :gap
     ["state", "open", task, number] => :state(:open(parse_task(task, set), parse_number(number)))
     ["state", "holds", task, lock] => :state(:holds(parse_task(task, set), parse_name(lock)))
     ["state", "waits", task, lock] => :state(:waits(parse_task(task, set), parse_name(lock)))
+    ["state", "sleeps", task, reason] => :state(:sleeps(parse_task(task, set), parse_name(reason)))
     ["state", "inside", interrupt] => :state(:inside(parse_name(interrupt)))
     ["resume", task] => :resume(parse_task_or_idle(task, set))
     ["end"] => :end
@@ -73,9 +79,11 @@ fn advice(verb: Str) -> Text {
     "switch" | "resume" => "expected TICK {verb} TASK, or TICK {verb} idle"
     "enter" | "exit" => "expected TICK {verb} INTERRUPT"
     "lock" | "unlock" | "wait" | "timeout" => "expected TICK {verb} TASK LOCK"
+    "sleep" => "expected TICK sleep TASK WHAT"
+    "wake" => "expected TICK wake TASK"
     "gap" | "end" => "expected nothing after {verb}"
-    "state" =>
-      "expected open TASK NUMBER, holds TASK LOCK, waits TASK LOCK or inside INTERRUPT after state"
+    "state" => "expected open TASK NUMBER, holds TASK LOCK, waits TASK LOCK, sleeps TASK WHAT "
+      + "or inside INTERRUPT after state"
     else => "'{verb}' isn't an event"
   }
 }

@@ -6,10 +6,17 @@ import ./helpers { four_tasks }
 import ./replay { Replay }
 
 // `subject` is a task, an interrupt or idle.
-data Line { tick: Int = 0, verb: Text, subject: Text = "", lock: Text = "", number: Int? = none }
+data Line {
+  tick: Int = 0,
+  verb: Text,
+  subject: Text = "",
+  lock: Text = "",
+  reason: Text = "",
+  number: Int? = none,
+}
 
 fn Line.written(self) -> Text {
-  "{@tick} {@verb} {@subject} {@lock}{@number.map(number => "{number}") else ""}"
+  "{@tick} {@verb} {@subject} {@lock}{@reason}{@number.map(number => "{number}") else ""}"
 }
 
 // Splits the lines around the last gap. With no gap, they're all in the second part.
@@ -26,7 +33,7 @@ fn numbers(lines: [Line], task: Str, verbs: [Str]) -> List<Int> {
 
 fn begun(lines: [Line], task: Str) -> List<Int> { numbers(lines, task, ["release", "state open"]) }
 
-// This and the next four are given only the lines since the last gap.
+// This and the next five are given only the lines since the last gap.
 fn still_open(known: [Line], task: Str) -> List<Int> {
   finished = numbers(known, task, ["finish"])
   begun(known, task).filter(number => not finished.has(number))
@@ -63,6 +70,14 @@ fn wanted(known: [Line], task: Str) -> Text? {
   if last.verb is "lock" | "timeout" { none } else { last.lock }
 }
 
+fn is_asleep(known: [Line], task: Str) -> Bool {
+  last = known.last_where(line => {
+    line.subject == task and line.verb is "sleep" | "state sleeps" | "wake"
+  })
+
+  last is some(line) and line.verb != "wake"
+}
+
 fn may_follow(lines: [Line], line: Line) -> Bool {
   known = split_at_gap(lines).1
   if lines.last() is some(last) {
@@ -73,11 +88,19 @@ fn may_follow(lines: [Line], line: Line) -> Bool {
   if line.verb == "end" { return true }
   is_in_gap = known.any(each => each.verb == "gap") and known.all(each => each.verb != "resume")
   if is_in_gap != (line.verb == "resume" or line.verb.starts_with("state")) { return false }
+  if is_asleep(known, line.subject) {
+    if line.verb is "finish" | "lock" | "unlock" | "wait" | "switch" { return false }
+    if line.verb is "sleep" | "state sleeps" | "state waits" { return false }
+  }
+
   if line.number is some(number) { return is_number_right(lines, line, number) }
   if not line.lock.is_empty() { return is_lock_call_right(known, line) }
   match line.verb {
     "enter" | "state inside" => not interrupts(known).has(line.subject)
     "exit" => interrupts(known).last() == line.subject
+    "sleep" => is_running(known, line.subject) and wanted(known, line.subject) is none
+    "state sleeps" => wanted(known, line.subject) is none
+    "wake" => is_asleep(known, line.subject)
 
     // If any of a task's activations is open, its newest one is.
     "resume" => known.all(each => {
@@ -162,7 +185,7 @@ fn random_line(lines: [Line], edit rng: random.Rng) -> Line {
   tick = max(0, (lines.last()?.tick else 0) + [-1, 0, 0, 0, 0, 0, 1, 1][rng.below(8)])
   task = ["high", "mid", "low"][rng.below(3)]
   name = ["a", "b"][rng.below(2)]
-  match rng.below(20) {
+  match rng.below(23) {
     0..=4 => {
       number = max(0, (begun(lines, task).max() else 2) + rng.below(5) - 2)
       verb = ["release", "finish", "state open"][rng.below(3)]
@@ -180,13 +203,15 @@ fn random_line(lines: [Line], edit rng: random.Rng) -> Line {
       subject = if rng.below(6) == 0 { "idle" } else { task }
       Line { tick, verb: ["switch", "resume"][rng.below(2)], subject }
     }
+    19 => Line { tick, verb: ["sleep", "state sleeps"][rng.below(2)], subject: task, reason: name }
+    20 | 21 => Line { tick, verb: "wake", subject: task }
     else => Line { tick, verb: if rng.below(3) == 0 { "gap" } else { "end" } }
   }
 }
 
 test "a line is refused exactly when it contradicts those before it" (seed: u64) {
   var trial = Trial {}, rng = random.new(seed)
-  for _ in 0..400 {
+  for _ in 0..460 {
     line = random_line(trial.lines, edit rng)
     next = trial.extended(line) else continue
     if line.verb == "end" {
@@ -207,5 +232,5 @@ test "the random lines of each kind are both accepted and refused" {
     if line.verb != "end" and next is some(longer) { trial = longer }
   }
 
-  expect outcomes.size == 16 * 2
+  expect outcomes.size == 19 * 2
 }

@@ -4,6 +4,7 @@ import ./events { Event, Fact, LockCall }
 import ./gaps { Gap, Gaps }
 import ./locks { LockId, Locks }
 import ./processor { Processor }
+import ./sleeps { Sleeps }
 import ./syntax { Tick, refuse }
 import ./task_set { TaskId, TaskSet }
 import ./verdicts { Verdict }
@@ -13,6 +14,7 @@ pub type Recording {
   pub readonly set: TaskSet,
   pub readonly ledgers: SideTable<TaskId, Ledger>,
   pub readonly locks: Locks,
+  pub readonly sleeps: Sleeps,
   pub readonly start: Tick,
   pub readonly end: Tick,
   pub readonly processor: Processor,
@@ -56,6 +58,7 @@ pub type Replay {
   set: TaskSet,
   ledgers: SideTable<TaskId, Ledger>,
   locks: Locks,
+  sleeps: Sleeps,
   start: Tick = 0,
   now: Tick = 0,  // the tick of the latest line
   processor: Processor = Processor(),
@@ -104,7 +107,7 @@ pub fn Replay.new(take set: TaskSet) -> Replay {
   claim every ledger in result.ledgers.items { ledger.marks.is_empty() }
 
   ledgers = SideTable<TaskId, Ledger>.filled_by(set.tasks, task => Ledger(task.name))
-  Replay { locks: Locks(set), set, ledgers }
+  Replay { locks: Locks(set), sleeps: Sleeps(set), set, ledgers }
 }
 
 pub fn Replay.add_line(edit self, line: [u8]) {
@@ -154,8 +157,8 @@ pub fn Replay.finish(take self) -> Recording? {
 
   if @phase is :not_started { return none }
   if @phase is not :ended { @end() }
-  Replay { set, ledgers, locks, start, now, processor, gaps, .. } = take self
-  Recording { set, ledgers, locks, start, end: now, processor, gaps }
+  Replay { set, ledgers, locks, sleeps, start, now, processor, gaps, .. } = take self
+  Recording { set, ledgers, locks, sleeps, start, end: now, processor, gaps }
 }
 
 // Returns none unless the trace is in a gap.
@@ -190,10 +193,18 @@ fn Replay.apply(edit self, event: Event) {
       @check_can_act(task)
       @ledgers[task].finish(@now, number)
     }
-    :switch(task) => @processor.switch(@now, task)
+    :switch(task) => {
+      if task is some(id) { @sleeps.check_awake(@set, id) }
+      @processor.switch(@now, task)
+    }
     :enter(interrupt) => @processor.enter(@now, interrupt)
     :exit(interrupt) => @processor.exit(@now, interrupt)
     :lock_call(call, task, lock) => @apply_lock_call(call, task, @locks.named(lock))
+    :sleep(task, reason) => {
+      @check_can_act(task)
+      @sleeps.begin(@set, @now, task, reason)
+    }
+    :wake(task) => @sleeps.wake(@set, @now, task)
     :gap => @begin_gap()
     :state(_) | :resume(_) => refuse("there is no gap to resume from")
     :end => @end()
@@ -246,6 +257,7 @@ fn Replay.begin_gap(edit self) {
   proved require @phase is :recording
 
   @processor.begin_gap(@now)
+  @sleeps.cut_off(@now)
   @locks.begin_gap(@now)
   @phase = :in_gap(@now)
 }
@@ -256,7 +268,14 @@ fn Replay.restate(edit self, gap_start: Tick, fact: Fact) {
   match fact {
     :open(task, number) => @ledgers[task].restate(gap_start, @now, number)
     :holds(task, lock) => @locks.acquire(@set, @now, task, @locks.named(lock))
-    :waits(task, lock) => @locks.wait(@set, @now, task, @locks.named(lock))
+    :waits(task, lock) => {
+      @sleeps.check_awake(@set, task)
+      @locks.wait(@set, @now, task, @locks.named(lock))
+    }
+    :sleeps(task, reason) => {
+      @locks.check_not_waiting(@set, task)
+      @sleeps.begin(@set, @now, task, reason)
+    }
     :inside(interrupt) => @processor.enter(@now, interrupt)
   }
 
@@ -276,10 +295,13 @@ fn Replay.end(edit self) {
   gap_start = @gap_start()
   if gap_start is some(start) { @gaps.add(Gap { start, end: @now }) }
   for edit ledger in @ledgers.items { ledger.end(@now, gap_start) }
+  @sleeps.cut_off(@now)
   @phase = :ended
 }
 
+// A sleeper can do nothing, even while it still has the processor.
 fn Replay.check_running(self, task: TaskId) {
+  @sleeps.check_awake(@set, task)
   if @processor.owners.latest() != :task(task) { refuse("{@set.tasks[task].name} isn't running") }
 }
 

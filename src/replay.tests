@@ -46,6 +46,9 @@ test "a line that can't be read is refused" {
   expect refusal("1 release low") == "expected TICK release TASK NUMBER"
   expect refusal("1 exit") == "expected TICK exit INTERRUPT"
   expect refusal("1 wait low a b") == "expected TICK wait TASK LOCK"
+  expect refusal("1 sleep low") == "expected TICK sleep TASK WHAT"
+  expect refusal("1 wake low dma") == "expected TICK wake TASK"
+  expect refusal("0 gap; 1 state sleeps low").contains("sleeps TASK WHAT or inside")
   expect refusal("1 gap 5") == "expected nothing after gap"
   expect refusal("0 gap; 1 state open low").starts_with("expected open TASK NUMBER, holds")
   expect refusal("1 switch yaw") == "'yaw' isn't in the task file"
@@ -56,6 +59,8 @@ test "no name that would need quoting gets into the report" {
   event = each(
     "enter a,b",
     "lock low a,b",
+    "sleep low a,b",
+    "state sleeps low a,b",
     "state inside a,b",
     "state holds low a,b",
     "state waits low a,b",
@@ -78,11 +83,13 @@ test "an event that contradicts earlier ones is refused" {
 fn random_event(edit rng: random.Rng) -> Text {
   task = ["high", "mid", "low"][rng.below(3)]
   name = ["a", "b"][rng.below(2)]
-  match rng.below(8) {
+  match rng.below(10) {
     0..=2 => "{["release", "finish", "state open"][rng.below(3)]} {task} {rng.below(6)}"
     3 | 4 => "{["lock", "unlock", "wait", "timeout", "state holds", "state waits"][rng.below(6)]} {task} {name}"
     5 => "{["enter", "exit", "exit", "state inside"][rng.below(4)]} {name}"
     6 => "{["switch", "resume"][rng.below(2)]} {task}"
+    7 => "{["sleep", "state sleeps"][rng.below(2)]} {task} {name}"
+    8 => "wake {task}"
     else => ["gap", "switch idle", "resume idle", "switch {task}"][rng.below(4)]
   }
 }
@@ -92,7 +99,7 @@ fn random_event(edit rng: random.Rng) -> Text {
 test "any trace that's accepted can be reported on" (seed: u64, length: u8) {
   var replay = Replay(four_tasks()), rng = random.new(seed), tick = 0
   replay.add_line("0 switch idle")
-  for _ in 0..Int(length) * 2 {
+  for _ in 0..Int(length) * 3 {
     next_tick = tick + rng.below(2)
     var attempt = copy replay
     attempt.add_line("{next_tick} {random_event(edit rng)}") catch _ { continue }
