@@ -63,11 +63,14 @@ recording that joins a running system begins with a `gap`, and then these.
   CSV, `whole` is then false.
 - An activation is **queued** until the one before it finishes. If that finish wasn't recorded, the
   case says "queued until at least".
+- Once a sleeping task has given up the processor, each of its open activations is **asleep**,
+  whoever runs. Those ticks are waiting, and are never lost to less urgent work.
 - An **episode** runs from the first tick that a task loses to a less urgent one, to the last such
-  tick before it next runs. Its table shows everything that the task waited for in that time.
-- The CSV's last eight columns add up to `response`. `blocked` is time behind a lock, `preempted`
+  tick before it next runs or sleeps. Its table shows everything that the task waited for in that
+  time.
+- The CSV's last nine columns add up to `response`. `blocked` is time behind a lock, `preempted`
   is behind a task that's at least as urgent, and `passed_over` is behind a less urgent one while
-  ready, as under priority inheritance or a priority ceiling.
+  ready, as under priority inheritance or a priority ceiling. `asleep` is the task's own sleep.
 
 ## What's proved and what's tested
 The program first replays the trace into a record of activations, gaps, and who had the processor

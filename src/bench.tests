@@ -25,6 +25,7 @@ pub data Machine {
   running: Int? = none,
   interrupts: List<Text> = [],
   wanted: List<Int?> = [none, none, none, none],
+  asleep_on: List<Text?> = [none, none, none, none],
   held: List<List<Int>> = [[], [], [], []],
   open: List<List<Int>> = [[], [], [], []],  // positions in `Bench.jobs`, oldest first
 }
@@ -72,7 +73,7 @@ fn Bench.note_what_is_seen(edit self) {
 fn Bench.act(edit self, edit rng: random.Rng) {
   task = rng.below(4)
   lock = rng.below(3)
-  match rng.below(40) {
+  match rng.below(48) {
     0..=3 => @release(task)
     4..=12 => @switch(task)
     13 => @switch(none)
@@ -82,6 +83,8 @@ fn Bench.act(edit self, edit rng: random.Rng) {
     23 => if not @now.is_recording { @resume() } else if rng.below(2) == 0 { @lose_events() }
     24..=26 => if not @now.is_recording { @resume() }
     27..=32 => if @able_task() is some(able) { @finish(able) }
+    33 | 34 => if @able_task() is some(able) { @sleep(able, ["dma", "adc"][rng.below(2)]) }
+    35..=40 => @wake(task)
     else => if @able_task() is some(able) { @use_lock(able, lock) }
   }
 
@@ -90,7 +93,8 @@ fn Bench.act(edit self, edit rng: random.Rng) {
 
 fn Bench.able_task(self) -> Int? {
   task = try @now.running
-  if @now.interrupts.is_empty() and @now.wanted[task] is none { task } else { none }
+  is_stopped = @now.wanted[task] is not none or @now.asleep_on[task] is not none
+  if @now.interrupts.is_empty() and not is_stopped { task } else { none }
 }
 
 fn Bench.release(edit self, task: Int) {
@@ -113,6 +117,7 @@ fn name_or_idle(task: Int?) -> Str {
 }
 
 fn Bench.switch(edit self, task: Int?) {
+  if task is some(id) and @now.asleep_on[id] is not none { return }
   @now.running = task
   @log("switch {name_or_idle(task)}")
 }
@@ -151,6 +156,15 @@ fn Bench.end_wait(edit self, task: Int, may_time_out: Bool) {
   }
 }
 
+fn Bench.sleep(edit self, task: Int, reason: Str) {
+  @now.asleep_on[task] = reason
+  @log("sleep {task_names[task]} {reason}")
+}
+
+fn Bench.wake(edit self, task: Int) {
+  if @now.asleep_on[task].take() is not none { @log("wake {task_names[task]}") }
+}
+
 fn Bench.lose_events(edit self) {
   @log("gap")
   @now.is_recording = false
@@ -161,6 +175,7 @@ fn Bench.resume(edit self) {
   now = copy @now
   for task, name in task_names {
     for job in now.open[task] { @log("state open {name} {@jobs[job].number}") }
+    if now.asleep_on[task] is some(reason) { @log("state sleeps {name} {reason}") }
     for lock in now.held[task] { @log_lock("state holds", task, lock) }
     if now.wanted[task] is some(lock) { @log_lock("state waits", task, lock) }
   }

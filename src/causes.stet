@@ -4,6 +4,7 @@ import ./chains { Link, is_chain, is_circle, is_complete }
 import ./locks { LockId }
 import ./processor { InterruptId, Owner, count_stretch, ticks_owned }
 import ./replay { Recording }
+import ./sleeps { ReasonId }
 import ./syntax { Tick }
 import ./task_set { TaskId }
 
@@ -16,6 +17,7 @@ pub type Cause =
   | idle  // It was ready, and nothing ran.
   | blocked(chain: List<Link>, meanwhile: Owner)
   | deadlocked(chain: List<Link>)
+  | asleep(on: ReasonId)
   | gap
 
 // The ticks in `start..end`, which have one cause.
@@ -24,7 +26,8 @@ pub data Step { start: Tick, end: Tick, cause: Cause }
 // Whether the recording bears out that `cause` applied to `task` at `tick`.
 pub spec fn is_true_of(recording: Recording, task: TaskId, cause: Cause, tick: Tick) -> Bool {
   owner = recording.processor.owners.at(tick)
-  is_ready = chains.blocker(recording.locks, task, tick) is none
+  is_awake = recording.sleeps.at(task, tick) is none
+  is_ready = is_awake and chains.blocker(recording.locks, task, tick) is none
   match cause {
     :running | :earlier_activation => owner == :task(task)
     :preempted(by) =>
@@ -36,16 +39,19 @@ pub spec fn is_true_of(recording: Recording, task: TaskId, cause: Cause, tick: T
       and held.at(tick) == holding
     :interrupted(by) => is_ready and owner == :interrupt(by)
     :idle => is_ready and owner == :idle
-    :blocked(chain, meanwhile) => not chain.is_empty()
+    :blocked(chain, meanwhile) => is_awake
+      and not chain.is_empty()
       and is_chain(recording.locks, task, chain, tick)
       and is_complete(recording.locks, task, chain, owner, tick)
       and owner == meanwhile
       and owner != :task(task)
       and owner != :gap
-    :deadlocked(chain) => is_chain(recording.locks, task, chain, tick)
+    :deadlocked(chain) => is_awake
+      and is_chain(recording.locks, task, chain, tick)
       and is_circle(task, chain)
       and owner != :task(task)
       and owner != :gap
+    :asleep(on) => recording.sleeps.at(task, tick) == on and owner != :task(task) and owner != :gap
     :gap => owner == :gap
   }
 }
@@ -73,10 +79,12 @@ pub fn task_step(recording: Recording, task: TaskId, start: Tick, limit: Tick) -
   owner = stretch.value
   if owner == :task(task) { return Step { start, end: stretch.end, cause: :running } }
 
-  chain = chains.follow(recording.locks, task, owner, start, stretch.end)
+  sleep = recording.sleeps.reason[task].stretch(start, stretch.end)
+  chain = chains.follow(recording.locks, task, owner, start, sleep.end)
   var end = chain.end
   cause: Cause = match owner {
     :gap => :gap
+    _ if sleep.value is some(reason) => :asleep(reason)
     _ if chain.is_deadlock => :deadlocked(take chain.links)
     _ if not chain.links.is_empty() => :blocked(take chain.links, owner)
     :task(other) if recording.set.is_less_urgent(other, than: task) => {

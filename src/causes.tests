@@ -2,6 +2,7 @@ import ./helpers { high, low, mid, peer, recorded }
 
 const a = LockId(0)
 const b = LockId(1)
+const dma = ReasonId(0)
 
 // Returns the shares of the task's last activation.
 fn last_shares(task: TaskId, trace: Str) -> List<(Cause, Int)> {
@@ -41,6 +42,12 @@ test "a blocked task's wait names the chain, and what ran meanwhile" {
     (:blocked(chain, :task(low)), 3),
     (:deadlocked([chain[0], chain[1], chain[0]]), 4),
   ]
+}
+
+test "a sleeper runs while it has the processor, and is then asleep, whoever runs" {
+  trace = "0 release mid 1; 0 switch mid; 0 sleep mid dma; 1 enter t; 2 exit t; 3 switch high;"
+    + "4 switch idle; 5 switch low; 6 sleep low adc; 7 wake mid; 8 end"
+  expect last_shares(mid, trace) == [(:running, 2), (:asleep(dma), 5), (:passed_over(low, []), 1)]
 }
 
 test "nobody is blamed for the ticks of a gap" {

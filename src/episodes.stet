@@ -7,7 +7,7 @@ import ./task_set { TaskId }
 import ./wording { cause_table, task_name, ticks }
 
 // An episode runs from the first tick that a task loses to less urgent work, to the last such tick
-// before it next runs. Interrupts and more urgent tasks may come between them.
+// before it next runs or sleeps. Interrupts and more urgent tasks may come between them.
 pub data Episode {
   task: TaskId,
   activation: Int,  // the number of the task's oldest open activation
@@ -31,10 +31,11 @@ spec fn less_urgent_ticks(recording: Recording, task: TaskId, start: Int, end: I
     + Int(is_less_urgent_running(recording, task, end - 1))
 }
 
-// Whether a less urgent task ran at `tick`, and `task` wasn't behind a circle of waits.
+// Whether a less urgent task ran at `tick`, and `task` was neither asleep nor behind a circle of
+// waits.
 spec fn is_lost(recording: Recording, task: TaskId, tick: Int) -> Bool {
   is_less_urgent_running(recording, task, tick) and every cause: Cause {
-    if cause is :deadlocked(_) { not is_true_of(recording, task, cause, tick) }
+    if cause is :deadlocked(_) | :asleep(_) { not is_true_of(recording, task, cause, tick) }
   }
 }
 
@@ -78,11 +79,11 @@ spec fn is_real(
     and is_waiting(recording, task, start, end)
 }
 
-// Whether the trace shows all the ticks in `start..end`, and `task` had none of them.
+// Whether the trace shows all the ticks in `start..end`, and `task` neither ran nor slept in any.
 spec fn is_waiting(recording: Recording, task: TaskId, start: Tick, end: Tick) -> Bool {
   every tick in start..end {
     owner = recording.processor.owners.at(tick)
-    owner != :task(task) and owner != :gap
+    owner != :task(task) and owner != :gap and recording.sleeps.at(task, tick) is none
   }
 }
 
@@ -93,8 +94,8 @@ spec fn are_in_order(episodes: [Episode], tick: Int) -> Bool {
   }
 }
 
-// Whether a less urgent task is running in place of `task`. In a deadlock, `task` couldn't run
-// anyway.
+// Whether a less urgent task is running in place of `task`. Asleep or in a deadlock, `task`
+// couldn't run anyway.
 pub fn is_inversion(recording: Recording, task: TaskId, cause: Cause) -> Bool {
   // No tick is called an inversion unless a less urgent task had the processor.
   claim every tick: Tick {
@@ -103,7 +104,7 @@ pub fn is_inversion(recording: Recording, task: TaskId, cause: Cause) -> Bool {
     }
   }
 
-  // Any tick that one had is an inversion, except in a deadlock.
+  // Any tick that one had is an inversion, except in a sleep or a deadlock.
   claim every tick: Tick {
     if is_lost(recording, task, tick) and is_true_of(recording, task, cause, tick) { result }
   }
@@ -118,6 +119,7 @@ pub fn is_inversion(recording: Recording, task: TaskId, cause: Cause) -> Bool {
       | :interrupted(_)
       | :idle
       | :deadlocked(_)
+      | :asleep(_)
       | :gap => false
   }
 }
@@ -185,7 +187,7 @@ fn add_episodes(
       proof count_more(recording, task, so_far.start, so_far.end, tick)
       proof count_more(recording, task, so_far.start, tick, step.end)
       current = Episode { ..so_far, end: step.end, delay: so_far.delay + (step.end - tick) }
-    } else if step.cause is :running | :gap and current.take() is some(episode) {
+    } else if step.cause is :running | :asleep(_) | :gap and current.take() is some(episode) {
       episodes.push(episode)
     }
 

@@ -20,6 +20,12 @@ test "an episode ends when the task runs, or at a gap" {
     == [(2, 4, 2), (5, 8, 3)]
 }
 
+test "a tick of the task's own sleep ends an episode, and is never lost" {
+  sleeps = "0 release mid 1; 0 switch low; 2 switch mid; 2 sleep mid dma; 2 switch low"
+  expect episodes_of(mid, "{sleeps}; 5 wake mid; 8 end") == [(0, 2, 2), (5, 8, 3)]
+  expect episodes_of(mid, "{sleeps}; 2 wake mid; 8 end") == [(0, 8, 8)]
+}
+
 test "a delay is counted once, however many activations are open" {
   expect episodes_of(high, "0 switch low; 1 release high 1; 2 release high 2; 5 end") == [(1, 5, 4)]
 }

@@ -14,6 +14,7 @@ data Totals {
   passed_over: Int = 0,
   idle: Int = 0,
   gap: Int = 0,
+  asleep: Int = 0,
 }
 
 spec fn total(totals: Totals) -> Int {
@@ -25,6 +26,7 @@ spec fn total(totals: Totals) -> Int {
     + totals.passed_over
     + totals.idle
     + totals.gap
+    + totals.asleep
 }
 
 fn Totals.add(edit self, cause: Cause, ticks: Int) {
@@ -39,6 +41,7 @@ fn Totals.add(edit self, cause: Cause, ticks: Int) {
     :passed_over(_, _) => @passed_over += ticks
     :idle => @idle += ticks
     :gap => @gap += ticks
+    :asleep(_) => @asleep += ticks
   }
 }
 
@@ -86,7 +89,7 @@ fn Window.slide(take self, recording: Recording, task: TaskId, activation: Activ
 }
 
 const header = "task,activation,verdict,release,end,response,whole,"
-  + "running,earlier_activation,preempted,interrupted,blocked,passed_over,idle,gap\n"
+  + "running,earlier_activation,preempted,interrupted,blocked,passed_over,idle,gap,asleep\n"
 
 pub fn write<E>(recording: Recording, tasks: [TaskId], print: fn([u8]) fails E) {
   print(header)
@@ -103,5 +106,5 @@ fn row(recording: Recording, task: TaskId, activation: Activation, totals: Total
   "{recording.set.tasks[task].name},{activation.number},{recording.verdict(task, activation).name},"
     + "{activation.release},{activation.end},{activation.response()},{activation.is_whole()},"
     + "{totals.running},{totals.earlier_activation},{totals.preempted},{totals.interrupted},"
-    + "{totals.blocked},{totals.passed_over},{totals.idle},{totals.gap}\n"
+    + "{totals.blocked},{totals.passed_over},{totals.idle},{totals.gap},{totals.asleep}\n"
 }

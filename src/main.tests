@@ -22,7 +22,7 @@ test "the example gives its report, and each other view of it runs" with scenari
     write_file("trace", example_trace)
     expect run_command("tasks trace") == CommandResult { stdout: example_report.utf8_lossy() }
     expect run_command("tasks trace --list").stdout
-      .contains("\npitch,4,unknown,150,162,12,true,6,0,0,0,0,0,0,6\n")
+      .contains("\npitch,4,unknown,150,162,12,true,6,0,0,0,0,0,0,6,0\n")
     expect run_command("tasks trace --task pitch --activation 3").stdout
       .contains("queued until 110")
   })
@@ -184,10 +184,10 @@ test "the worst episode is the one that lost most, and not the longest" with sce
 test "--list prints every activation" with scenarios {
   with_tool(() => {
     expect run_command("tasks - --list", input: three_activations).stdout == """
-      task,activation,verdict,release,end,response,whole,running,earlier_activation,preempted,interrupted,blocked,passed_over,idle,gap
-      pitch,1,met,0,10,10,true,10,0,0,0,0,0,0,0
-      pitch,2,missed,50,95,45,true,45,0,0,0,0,0,0,0
-      pitch,3,met,100,120,20,true,20,0,0,0,0,0,0,0
+      task,activation,verdict,release,end,response,whole,running,earlier_activation,preempted,interrupted,blocked,passed_over,idle,gap,asleep
+      pitch,1,met,0,10,10,true,10,0,0,0,0,0,0,0,0
+      pitch,2,missed,50,95,45,true,45,0,0,0,0,0,0,0,0
+      pitch,3,met,100,120,20,true,20,0,0,0,0,0,0,0,0
 
       """
   })

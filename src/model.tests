@@ -9,7 +9,7 @@ import ./processor
 import ./task_set { TaskId }
 import ./wording
 
-pub const length = 150
+pub const length = 180
 
 pub fn owner_of(machine: Machine) -> Text {
   if not machine.is_recording { return "trace gap" }
@@ -30,6 +30,10 @@ pub fn account(machine: Machine, task: Int, job: Int) -> Account {
   if runner == task {
     if machine.open[task][0] == job { return Account { column: "running", words: "running" } }
     return Account { column: "earlier_activation", words: "behind its own earlier activation" }
+  }
+
+  if machine.asleep_on[task] is some(reason) {
+    return Account { column: "asleep", words: "asleep on {reason}" }
   }
 
   var chain: List<Int> = [task], needs = List<Text>()
@@ -132,7 +136,10 @@ pub fn expected_episodes(bench: Bench, task: Int) -> List<(Int, Int, Int, Int)> 
     job = machine.open[task].first() else continue
     number = bench.jobs[job].number
     now = account(machine, task, job)
-    if now.column is "running" | "gap" or found.last()?.0 != number { in_episode = false }
+    if now.column is "running" | "asleep" | "gap" or found.last()?.0 != number {
+      in_episode = false
+    }
+
     if not now.is_inversion { continue }
     if not in_episode { found.push((number, tick, tick, 0)) }
     in_episode = true
@@ -251,6 +258,8 @@ test "the bench reaches the hard cases" {
   for part in ["which needs", "deadlock", "ran instead", "earlier", " and ", "gap", "equal"] {
     expect words.any(each => each.contains(part))
   }
+
+  expect words.has("asleep on dma") and words.has("asleep on adc")
 
   for part in [",met,", ",missed,", ",unknown,", ",false,"] {
     expect rows.any(row => row.contains(part))

@@ -16,6 +16,11 @@ pub fn Sleeps.new(set: TaskSet) -> Sleeps {
   Sleeps { reason: SideTable.filled(set.tasks, History<ReasonId?>.new(none)) }
 }
 
+// What `task` is asleep on at `tick`, if anything.
+pub spec fn Sleeps.at(self, task: TaskId, tick: Tick) -> ReasonId? {
+  (try @reason.get(task)).at(tick)
+}
+
 pub fn Sleeps.begin(edit self, set: TaskSet, tick: Tick, task: TaskId, name: Str) {
   @check_awake(set, task)
   id = @reason_ids.get_or_insert(name, ReasonId(@reason_names.size))

@@ -42,6 +42,7 @@ pub fn cause_text(recording: Recording, task: TaskId, cause: Cause) -> Text {
     :blocked(chain, meanwhile) =>
       "{chain_text(recording, chain)}; {meanwhile_text(recording, chain, meanwhile)}"
     :deadlocked(chain) => "{chain_text(recording, chain)}; deadlock"
+    :asleep(on) => "asleep on {recording.sleeps.reason_names[on]}"
     :gap => "unknown, in a trace gap"
   }
 }

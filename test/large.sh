@@ -17,8 +17,8 @@ awk 'BEGIN {
 "$PROGRAM" tasks backlog > out
 grep -qxF '  response 600010 = 10 running + 600000 waiting' out
 "$PROGRAM" tasks backlog --list > out
-awk -F, 'NR > 1 && $6 != $8 + $9 + $10 + $11 + $12 + $13 + $14 + $15 { exit 1 }' out
-[ "$(tail -n 1 out)" = loop,300000,missed,2999990,3600000,600010,true,10,499998,0,100002,0,0,0,0 ]
+awk -F, 'NR > 1 && $6 != $8 + $9 + $10 + $11 + $12 + $13 + $14 + $15 + $16 { exit 1 }' out
+[ "$(tail -n 1 out)" = loop,300000,missed,2999990,3600000,600010,true,10,499998,0,100002,0,0,0,0,0 ]
 
 # Every period has an episode and a gap.
 awk 'BEGIN {

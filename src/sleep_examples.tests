@@ -1,0 +1,128 @@
+// The owner's examples of sleeping tasks, run through the real main.
+import server/scenarios { CommandResult, run_command, write_file }
+import ./main as command
+
+const two_tasks = "pitch priority 30 deadline 40\nlogger priority 1 deadline 400\n"
+
+fn run_on(tasks: Str, trace: Str, options: Str = "") -> CommandResult {
+  var outcome = CommandResult {}
+  scenarios.run(command.main, autostart: false, () => {
+    write_file("tasks.txt", tasks)
+    write_file("trace.txt", trace)
+    outcome = run_command("tasks.txt trace.txt {options}")
+  })
+
+  outcome
+}
+
+fn printed(stdout: Str) -> CommandResult { CommandResult { stdout } }
+
+test "a task's own sleep isn't blamed on what ran meanwhile" with scenarios {
+  trace = """
+    0 release pitch 1
+    0 release logger 1
+    0 switch pitch
+    2 sleep pitch dma
+    3 switch logger
+    8 enter dma
+    9 wake pitch
+    10 exit dma
+    12 switch pitch
+    16 finish pitch 1
+    16 switch logger
+    20 finish logger 1
+    """
+
+  expect run_on(two_tasks, trace) == printed("""
+    PROCESSOR TIME
+    20 ticks, from 0 to 20, with 0 gaps
+       7  35.0%  task pitch
+      11  55.0%  task logger
+       2  10.0%  interrupt dma
+       0   0.0%  idle
+       0   0.0%  trace gap
+
+    DEADLINES
+      task    priority  deadline  met  missed  unknown  unseen  worst
+      pitch         30        40    1       0        0       0     16
+      logger         1       400    1       0        0       0     20
+
+    WORST CASES
+    pitch #1: met its deadline of 40, with 24 to spare
+      released at 0, finished at 16
+      response 16 = 7 running + 9 waiting
+      7  43.8%  running
+      6  37.5%  asleep on dma
+      2  12.5%  ready, but less urgent logger ran
+      1   6.3%  interrupted by dma
+
+    logger #1: met its deadline of 400, with 380 to spare
+      released at 0, finished at 20
+      response 20 = 11 running + 9 waiting
+      11  55.0%  running
+       7  35.0%  preempted by pitch
+       2  10.0%  interrupted by dma
+
+    DELAYS BY LESS URGENT WORK
+      task   episodes  ticks lost  worst
+      pitch         1           2      2
+
+    pitch #1: lost 2 ticks to less urgent work, from 10 to 12
+      2  100.0%  ready, but less urgent logger ran
+
+    """)
+}
+
+test "the CSV gives a sleep to each open activation, queued or not" with scenarios {
+  trace = """
+    0 switch pitch
+    0 sleep pitch timer
+    0 switch logger
+    5 release pitch 1
+    8 wake pitch
+    8 switch pitch
+    10 sleep pitch dma
+    10 switch logger
+    45 release pitch 2
+    50 wake pitch
+    51 switch pitch
+    54 finish pitch 1
+    60 finish pitch 2
+    """
+
+  expect run_on(two_tasks, trace, "--list") == printed("""
+    task,activation,verdict,release,end,response,whole,running,earlier_activation,preempted,interrupted,blocked,passed_over,idle,gap,asleep
+    pitch,1,missed,5,54,49,true,5,0,0,0,0,1,0,0,43
+    pitch,2,met,45,60,15,true,6,3,0,0,0,1,0,0,5
+
+    """)
+}
+
+test "a switch to a sleeper is refused, even after a release" with scenarios {
+  trace = """
+    0 release pitch 1
+    0 switch pitch
+    2 sleep pitch dma
+    2 switch idle
+    40 release pitch 2
+    40 switch pitch
+    45 finish pitch 1
+    """
+
+  expect run_on(two_tasks, trace)
+    == CommandResult { exit_code: 1, stderr: "whylate: trace.txt:6: pitch is asleep on dma\n" }
+}
+
+test "a task can't be stated both to sleep and to wait" with scenarios {
+  trace = """
+    0 gap
+    5 state holds logger bus
+    5 state sleeps pitch dma
+    5 state waits pitch bus
+    5 resume logger
+    9 end
+    """
+
+  expect run_on(two_tasks, trace)
+    == CommandResult { exit_code: 1, stderr: "whylate: trace.txt:4: pitch is asleep on dma\n" }
+}
