@@ -65,12 +65,15 @@ recording that joins a running system begins with a `gap`, and then these.
   case says "queued until at least".
 - Once a sleeping task has given up the processor, each of its open activations is **asleep**,
   whoever runs. Those ticks are waiting, and are never lost to less urgent work.
+- A chain that ends at such a task reads `needs bus, held by logger, which is asleep on flash`. Its
+  ticks are lost to less urgent work if that holder is less urgent, whoever ran, or if nothing did.
 - An **episode** runs from the first tick that a task loses to a less urgent one, to the last such
   tick before it next runs or sleeps. Its table shows everything that the task waited for in that
   time.
-- The CSV's last nine columns add up to `response`. `blocked` is time behind a lock, `preempted`
-  is behind a task that's at least as urgent, and `passed_over` is behind a less urgent one while
-  ready, as under priority inheritance or a priority ceiling. `asleep` is the task's own sleep.
+- The CSV's last nine columns add up to `response`. `blocked` is time behind a lock, even if its
+  holder is asleep, and `asleep` is the task's own sleep. `preempted` is behind a task that's at
+  least as urgent, and `passed_over` is behind a less urgent one while ready, as under priority
+  inheritance or a priority ceiling.
 
 ## What's proved and what's tested
 The program first replays the trace into a record of activations, gaps, and who had the processor

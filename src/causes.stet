@@ -1,6 +1,6 @@
 // Why an activation was, or wasn't, running at each of its ticks.
 import ./activations { Activation }
-import ./chains { Link, is_chain, is_circle, is_complete }
+import ./chains { Link, is_chain, is_circle, is_complete, last_holder }
 import ./locks { LockId }
 import ./processor { InterruptId, Owner, count_stretch, ticks_owned }
 import ./replay { Recording }
@@ -16,6 +16,7 @@ pub type Cause =
   | interrupted(by: InterruptId)
   | idle  // It was ready, and nothing ran.
   | blocked(chain: List<Link>, meanwhile: Owner)
+  | behind_sleeper(chain: List<Link>, on: ReasonId)  // The chain's last holder is asleep.
   | deadlocked(chain: List<Link>)
   | asleep(on: ReasonId)
   | gap
@@ -43,7 +44,17 @@ pub spec fn is_true_of(recording: Recording, task: TaskId, cause: Cause, tick: T
       and not chain.is_empty()
       and is_chain(recording.locks, task, chain, tick)
       and is_complete(recording.locks, task, chain, owner, tick)
+      and (owner == :task(last_holder(task, chain))
+        or recording.sleeps.at(last_holder(task, chain), tick) is none)
       and owner == meanwhile
+      and owner != :task(task)
+      and owner != :gap
+    :behind_sleeper(chain, on) => is_awake
+      and not chain.is_empty()
+      and is_chain(recording.locks, task, chain, tick)
+      and is_complete(recording.locks, task, chain, owner, tick)
+      and recording.sleeps.at(last_holder(task, chain), tick) == on
+      and every link in chain { owner != :task(link.holder) }
       and owner != :task(task)
       and owner != :gap
     :deadlocked(chain) => is_awake
@@ -86,7 +97,15 @@ pub fn task_step(recording: Recording, task: TaskId, start: Tick, limit: Tick) -
     :gap => :gap
     _ if sleep.value is some(reason) => :asleep(reason)
     _ if chain.is_deadlock => :deadlocked(take chain.links)
-    _ if not chain.links.is_empty() => :blocked(take chain.links, owner)
+    _ if chain.links.last()?.holder is some(holder) => {
+      holder_sleep = recording.sleeps.reason[holder].stretch(start, end)
+      end = holder_sleep.end
+      if owner != :task(holder) and holder_sleep.value is some(reason) {
+        :behind_sleeper(take chain.links, reason)
+      } else {
+        :blocked(take chain.links, owner)
+      }
+    }
     :task(other) if recording.set.is_less_urgent(other, than: task) => {
       held = recording.locks.held[other]
       end = held.same_until(start, end)

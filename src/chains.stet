@@ -23,6 +23,8 @@ pub spec fn reached(task: TaskId, links: [Link], count: Int) -> TaskId {
   if 0 < count <= links.size { links[count - 1].holder } else { task }
 }
 
+pub spec fn last_holder(task: TaskId, links: [Link]) -> TaskId { reached(task, links, links.size) }
+
 // Whether each link is what stops the task before it.
 pub spec fn is_chain(locks: Locks, task: TaskId, links: [Link], tick: Tick) -> Bool {
   every i, link in links { blocker(locks, reached(task, links, i), tick) == link }
@@ -36,13 +38,13 @@ pub spec fn is_complete(
   owner: Owner,
   tick: Tick,
 ) -> Bool {
-  last = reached(task, links, links.size)
+  last = last_holder(task, links)
   owner == :task(last) or blocker(locks, last, tick) is none
 }
 
 // Whether the chain comes back to a task that it has already passed.
 pub spec fn is_circle(task: TaskId, links: [Link]) -> Bool {
-  any i in 0..links.size { reached(task, links, i) == reached(task, links, links.size) }
+  any i in 0..links.size { reached(task, links, i) == last_holder(task, links) }
 }
 
 // Returns the chain that `task` is behind at `start`. `owner` has the processor until `limit`.
@@ -62,7 +64,7 @@ pub fn follow(locks: Locks, task: TaskId, owner: Owner, start: Tick, limit: Tick
   spec task_ids = 1 << 32
   var links = List<Link>(), waiter = task, end = limit
   while owner != :task(waiter) {
-    invariant start < end <= limit and waiter == reached(task, links, links.size)
+    invariant start < end <= limit and waiter == last_holder(task, links)
     invariant every tick in start..end { is_chain(locks, task, links, tick) }
 
     // The walk ends, since it never passes a holder twice, and there are only so many.

@@ -1,6 +1,7 @@
 // Finds the episodes in which less urgent work delayed more urgent work.
 import ./activations { Activation }
 import ./causes { Cause, is_less_urgent, is_true_of }
+import ./chains { last_holder }
 import ./replay { Recording }
 import ./syntax { Tick }
 import ./task_set { TaskId }
@@ -13,7 +14,7 @@ pub data Episode {
   activation: Int,  // the number of the task's oldest open activation
   start: Tick,
   end: Tick,
-  delay: Tick,  // the ticks in which less urgent tasks ran
+  delay: Tick,  // the ticks in which less urgent tasks ran, or slept with the needed lock
 }
 
 spec fn is_less_urgent_running(recording: Recording, task: TaskId, tick: Int) -> Bool {
@@ -22,19 +23,39 @@ spec fn is_less_urgent_running(recording: Recording, task: TaskId, tick: Int) ->
     and is_less_urgent(recording, other, task)
 }
 
-// Counts the ticks in `start..end` in which a task less urgent than `task` had the processor.
+// Whether `task` is behind a chain that ends at `holder`, which is asleep.
+spec fn is_behind_sleeper(recording: Recording, task: TaskId, holder: TaskId, tick: Int) -> Bool {
+  0 <= tick <= Int.max_value() and any cause: Cause {
+    cause is :behind_sleeper(chain, _)
+      and last_holder(task, chain) == holder
+      and is_true_of(recording, task, cause, tick)
+  }
+}
+
+// Behind a sleeping holder, it's that holder's urgency that counts, and otherwise that of who ran.
+spec fn is_less_urgent_work(recording: Recording, task: TaskId, tick: Int) -> Bool {
+  if any holder: TaskId { is_behind_sleeper(recording, task, holder, tick) } {
+    any holder: TaskId {
+      is_behind_sleeper(recording, task, holder, tick) and is_less_urgent(recording, holder, task)
+    }
+  } else {
+    is_less_urgent_running(recording, task, tick)
+  }
+}
+
+// Counts the ticks in `start..end` that went to work less urgent than `task`.
 spec fn less_urgent_ticks(recording: Recording, task: TaskId, start: Int, end: Int) -> Int {
   decreases max(0, end - start)
 
   if end <= start { return 0 }
   less_urgent_ticks(recording, task, start, end - 1)
-    + Int(is_less_urgent_running(recording, task, end - 1))
+    + Int(is_less_urgent_work(recording, task, end - 1))
 }
 
-// Whether a less urgent task ran at `tick`, and `task` was neither asleep nor behind a circle of
+// Whether `tick` went to less urgent work, and `task` was neither asleep nor behind a circle of
 // waits.
 spec fn is_lost(recording: Recording, task: TaskId, tick: Int) -> Bool {
-  is_less_urgent_running(recording, task, tick) and every cause: Cause {
+  is_less_urgent_work(recording, task, tick) and every cause: Cause {
     if cause is :deadlocked(_) | :asleep(_) { not is_true_of(recording, task, cause, tick) }
   }
 }
@@ -74,8 +95,8 @@ spec fn is_real(
     and activation.turn <= start < end <= activation.end
     and 0 < delay <= less_urgent_ticks(recording, task, start, end)
     and delay >= lost_ticks(recording, task, start, end)
-    and is_less_urgent_running(recording, task, start)
-    and is_less_urgent_running(recording, task, end - 1)
+    and is_less_urgent_work(recording, task, start)
+    and is_less_urgent_work(recording, task, end - 1)
     and is_waiting(recording, task, start, end)
 }
 
@@ -94,17 +115,17 @@ spec fn are_in_order(episodes: [Episode], tick: Int) -> Bool {
   }
 }
 
-// Whether a less urgent task is running in place of `task`. Asleep or in a deadlock, `task`
-// couldn't run anyway.
+// Whether a less urgent task is running in place of `task`, or sleeping at the end of its chain.
+// Asleep or in a deadlock, `task` couldn't run anyway.
 pub fn is_inversion(recording: Recording, task: TaskId, cause: Cause) -> Bool {
-  // No tick is called an inversion unless a less urgent task had the processor.
+  // No tick is called an inversion unless it went to less urgent work.
   claim every tick: Tick {
     if result and is_true_of(recording, task, cause, tick) {
-      is_less_urgent_running(recording, task, tick)
+      is_less_urgent_work(recording, task, tick)
     }
   }
 
-  // Any tick that one had is an inversion, except in a sleep or a deadlock.
+  // Any tick that did is an inversion, except in a sleep or a deadlock.
   claim every tick: Tick {
     if is_lost(recording, task, tick) and is_true_of(recording, task, cause, tick) { result }
   }
@@ -113,6 +134,8 @@ pub fn is_inversion(recording: Recording, task: TaskId, cause: Cause) -> Bool {
     :passed_over(_, _) => true
     :blocked(_, meanwhile) =>
       meanwhile is :task(other) and recording.set.is_less_urgent(other, than: task)
+    :behind_sleeper(chain, _) =>
+      recording.set.is_less_urgent(chain[chain.size - 1].holder, than: task)
     :running
       | :earlier_activation
       | :preempted(_)
@@ -128,7 +151,7 @@ pub fn is_inversion(recording: Recording, task: TaskId, cause: Cause) -> Bool {
 pub fn find(recording: Recording, task: TaskId) -> List<Episode> {
   claim terminates
 
-  // An episode counts only ticks in which a less urgent task ran while a more urgent one waited.
+  // An episode counts only ticks that went to less urgent work while a more urgent task waited.
   spec closed = recording.ledgers[task].closed
   claim every episode in result {
     any activation in closed { is_real(recording, task, activation, episode) }
@@ -208,7 +231,7 @@ proof fn count_more(recording: Recording, task: TaskId, start: Tick, from: Tick,
   spec ran =
     less_urgent_ticks(recording, task, start, to) - less_urgent_ticks(recording, task, start, from)
   claim ran >= 0
-  claim if every tick in from..to { is_less_urgent_running(recording, task, tick) } {
+  claim if every tick in from..to { is_less_urgent_work(recording, task, tick) } {
     ran == to - from
   }
 

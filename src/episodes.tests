@@ -26,6 +26,24 @@ test "a tick of the task's own sleep ends an episode, and is never lost" {
   expect episodes_of(mid, "{sleeps}; 2 wake mid; 8 end") == [(0, 8, 8)]
 }
 
+test "a tick behind a sleeper goes by the sleeper's urgency, whoever runs" {
+  holder = each("high", "peer", "low")
+  meanwhile = each("switch idle", "enter t")
+  trace = "0 switch {holder}; 0 lock {holder} a; 0 sleep {holder} dma; 0 release mid 1;"
+    + "0 switch mid; 0 wait mid a"
+  expected: List<(Int, Int, Int)> = if holder == "low" { [(0, 5, 5)] } else { [] }
+  other = if holder == "low" { "high" } else { "low" }
+  expect episodes_of(mid, "{trace}; 0 switch {other}; 2 {meanwhile}; 5 end") == expected
+}
+
+test "of a chain's holders, only the sleeper's urgency counts" {
+  trace = "0 switch high; 0 lock high a; 0 sleep high dma; 0 switch low; 0 lock low b;"
+    + "0 wait low a; 0 release mid 1; 0 switch mid; 0 wait mid b; 0 switch idle; 3 switch low; 5 end"
+
+  // From 3 the chain stops at low, since it has the processor.
+  expect episodes_of(mid, trace) == [(3, 5, 2)]
+}
+
 test "a delay is counted once, however many activations are open" {
   expect episodes_of(high, "0 switch low; 1 release high 1; 2 release high 2; 5 end") == [(1, 5, 4)]
 }

@@ -37,7 +37,7 @@ fn Totals.add(edit self, cause: Cause, ticks: Int) {
     :earlier_activation => @earlier_activation += ticks
     :preempted(_) => @preempted += ticks
     :interrupted(_) => @interrupted += ticks
-    :blocked(_, _) | :deadlocked(_) => @blocked += ticks
+    :blocked(_, _) | :behind_sleeper(_, _) | :deadlocked(_) => @blocked += ticks
     :passed_over(_, _) => @passed_over += ticks
     :idle => @idle += ticks
     :gap => @gap += ticks

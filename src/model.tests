@@ -49,6 +49,15 @@ pub fn account(machine: Machine, task: Int, job: Int) -> Account {
   }
 
   if needs.is_empty() { return account_when_ready(machine, task) }
+  last = chain[chain.size - 1]
+  if runner != last and machine.asleep_on[last] is some(reason) {
+    return Account {
+      column: "blocked",
+      words: "{needs.join(", which ")}, which is asleep on {reason}",
+      is_inversion: priorities[last] < priorities[task],
+    }
+  }
+
   meanwhile = if runner is some(other) {
     "{task_names[other]} ran{if chain.has(other) { "" } else { " instead" }}"
   } else if machine.interrupts.is_empty() {
@@ -260,6 +269,9 @@ test "the bench reaches the hard cases" {
   }
 
   expect words.has("asleep on dma") and words.has("asleep on adc")
+  for holder in ["high", "peer", "low"] {
+    expect words.any(each => each.contains("held by {holder}, which is asleep"))
+  }
 
   for part in [",met,", ",missed,", ",unknown,", ",false,"] {
     expect rows.any(row => row.contains(part))

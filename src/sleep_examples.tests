@@ -3,6 +3,11 @@ import server/scenarios { CommandResult, run_command, write_file }
 import ./main as command
 
 const two_tasks = "pitch priority 30 deadline 40\nlogger priority 1 deadline 400\n"
+const three_tasks = """
+  pitch priority 30 deadline 40
+  nav priority 20 deadline 120
+  logger priority 1 deadline 400
+  """
 
 fn run_on(tasks: Str, trace: Str, options: Str = "") -> CommandResult {
   var outcome = CommandResult {}
@@ -125,4 +130,56 @@ test "a task can't be stated both to sleep and to wait" with scenarios {
 
   expect run_on(two_tasks, trace)
     == CommandResult { exit_code: 1, stderr: "whylate: trace.txt:4: pitch is asleep on dma\n" }
+}
+
+test "a timeline shows when a chain ends at a sleeper" with scenarios {
+  trace = """
+    0 switch logger
+    0 lock logger table
+    1 release nav 1
+    1 switch nav
+    1 lock nav bus
+    2 wait nav table
+    2 switch logger
+    3 release pitch 1
+    3 switch pitch
+    4 wait pitch bus
+    4 switch logger
+    5 sleep logger flash
+    7 switch idle
+    9 enter radio
+    11 exit radio
+    15 wake logger
+    17 switch logger
+    18 unlock logger table
+    18 lock nav table
+    18 switch nav
+    20 unlock nav table
+    20 unlock nav bus
+    20 lock pitch bus
+    20 switch pitch
+    22 unlock pitch bus
+    23 finish pitch 1
+    """
+
+  expect run_on(three_tasks, trace, "--task pitch --activation 1") == printed("""
+    pitch #1: met its deadline of 40, with 20 to spare
+      released at 3, finished at 23
+      response 20 = 4 running + 16 waiting
+      8  40.0%  needs bus, held by nav, which needs table, held by logger, which is asleep on flash
+      4  20.0%  running
+      4  20.0%  needs bus, held by nav, which needs table, held by logger; logger ran
+      2  10.0%  needs bus, held by nav, which needs table, held by logger; nothing ran
+      2  10.0%  needs bus, held by nav; nav ran
+
+      from  to  ticks
+         3   4      1  running
+         4   7      3  needs bus, held by nav, which needs table, held by logger; logger ran
+         7  15      8  needs bus, held by nav, which needs table, held by logger, which is asleep on flash
+        15  17      2  needs bus, held by nav, which needs table, held by logger; nothing ran
+        17  18      1  needs bus, held by nav, which needs table, held by logger; logger ran
+        18  20      2  needs bus, held by nav; nav ran
+        20  23      3  running
+
+    """)
 }

@@ -41,6 +41,8 @@ pub fn cause_text(recording: Recording, task: TaskId, cause: Cause) -> Text {
     :idle => "ready, but the processor was idle"
     :blocked(chain, meanwhile) =>
       "{chain_text(recording, chain)}; {meanwhile_text(recording, chain, meanwhile)}"
+    :behind_sleeper(chain, on) =>
+      "{chain_text(recording, chain)}, which is asleep on {recording.sleeps.reason_names[on]}"
     :deadlocked(chain) => "{chain_text(recording, chain)}; deadlock"
     :asleep(on) => "asleep on {recording.sleeps.reason_names[on]}"
     :gap => "unknown, in a trace gap"
