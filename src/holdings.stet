@@ -4,15 +4,19 @@ import ./history { History }
 import ./locks { LockId }
 import ./syntax { Tick }
 
-data Hold { lock: LockId, until: Tick? = none }
+// `removal` is its place in the order of removals. A tick wouldn't do, since a lock may be held for
+// only a moment within one.
+data Hold { lock: LockId, removal: Size? = none }
 
-// The holds in `first..end` that weren't over by `tick`.
-data View { first: Size, end: Size, tick: Tick }
+// The locks that were held at one moment: the holds in `first..end` that were left after that many
+// removals.
+pub type View { first: Size, end: Size, removals: Size }
 
 pub type Holdings {
   holds: List<Hold> = [],
-  views: History<View> = History(View { first: 0, end: 0, tick: 0 }),
+  views: History<View> = History(View { first: 0, end: 0, removals: 0 }),
   places: Map<LockId, Size> = Map(),  // where in `holds` each lock is that's held now
+  removals: Size = 0,
 }
   claim every tick: Tick { @views.at(tick).first <= @views.at(tick).end <= @holds.size }
 
@@ -22,6 +26,11 @@ pub fn Holdings.new() -> Holdings { Holdings {} }
 pub fn Holdings.at(self, tick: Tick) -> List<LockId> { @locks_in(@views.at(tick)) }
 
 pub fn Holdings.latest(self) -> List<LockId> { @locks_in(@views.latest()) }
+
+// Returns a view of the locks that are held now, if any. No later change affects it.
+pub fn Holdings.latest_view(self) -> View? {
+  if @places.is_empty() { none } else { @views.latest() }
+}
 
 // Returns the tick until which the locks at `start` are known to last, which is at most `limit`.
 pub fn Holdings.same_until(self, start: Tick, limit: Tick) -> Tick {
@@ -39,7 +48,8 @@ pub fn Holdings.add(edit self, tick: Tick, lock: LockId) {
 
 pub fn Holdings.remove(edit self, tick: Tick, lock: LockId) {
   place = @places.swap_remove(lock) else panic("the task holds the lock")
-  @holds[place].until = tick
+  @holds[place].removal = @removals
+  @removals += 1
   @show_from(@views.latest().first, tick)
 
   // Once most of a view's holds are over, the rest are copied to start a new one. That keeps a view
@@ -59,11 +69,11 @@ fn Holdings.push_hold(edit self, lock: LockId) {
 fn Holdings.show_from(edit self, first: Size, tick: Tick) {
   proved require first <= @holds.size
 
-  @views.set(tick, View { first, end: @holds.size, tick })
+  @views.set(tick, View { first, end: @holds.size, removals: @removals })
 }
 
-fn Holdings.locks_in(self, view: View) -> List<LockId> {
+pub fn Holdings.locks_in(self, view: View) -> List<LockId> {
   @holds[view.first..view.end].filter_map(hold => {
-    if hold.until is some(until) and until <= view.tick { none } else { hold.lock }
+    if hold.removal is some(removal) and removal < view.removals { none } else { hold.lock }
   })
 }
