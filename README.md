@@ -70,6 +70,10 @@ recording that joins a running system begins with a `gap`, and then these.
 - An **episode** runs from the first tick that a task loses to a less urgent one, to the last such
   tick before it next runs or sleeps. Its table shows everything that the task waited for in that
   time.
+- If any task slept with a lock held, the report ends with **sleeps with a lock held**, even if
+  nobody waited. It has a row for each task, lock and thing slept on. `from` is where the longest
+  sleep starts, and that has a `+` unless both its `sleep` and its `wake` were recorded. `--task`
+  keeps only that task's rows.
 - The CSV's last nine columns add up to `response`. `blocked` is time behind a lock, even if its
   holder is asleep, and `asleep` is the task's own sleep. `preempted` is behind a task that's at
   least as urgent, and `passed_over` is behind a less urgent one while ready, as under priority

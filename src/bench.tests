@@ -19,6 +19,17 @@ pub data Job {
   last_seen: Int? = none,   // the latest tick at which the trace shows it open, or finishing
 }
 
+// As much of a sleep as the recorder saw in one piece.
+pub data Nap {
+  task: Int,
+  reason: Text,
+  locks: List<Int>,
+  start: Int,
+  ticks: Int = 0,
+  saw_sleep: Bool,
+  saw_wake: Bool = false,
+}
+
 // The state that the machine is in for one tick.
 pub data Machine {
   is_recording: Bool = true,
@@ -37,6 +48,7 @@ pub data Bench {
   now: Machine = Machine {},
   ticks: List<Machine> = [],
   jobs: List<Job> = [],
+  naps: List<Nap> = [],
   gap_ticks: Set<Int> = Set(),  // every tick on which the recorder was away, if only for a moment
 }
 
@@ -45,6 +57,10 @@ pub fn run_bench(seed: u64, length: Int) -> Bench {
   for _ in 0..length {
     for _ in 0..rng.below(5) { bench.act(edit rng) }
     bench.ticks.push(bench.now)
+    for task in 0..4 {
+      if bench.nap_of(task) is some(nap) { bench.naps[nap].ticks += 1 }
+    }
+
     bench.note_what_is_seen()
   }
 
@@ -159,9 +175,21 @@ fn Bench.end_wait(edit self, task: Int, may_time_out: Bool) {
 fn Bench.sleep(edit self, task: Int, reason: Str) {
   @now.asleep_on[task] = reason
   @log("sleep {task_names[task]} {reason}")
+  if @now.is_recording { @begin_nap(task, reason, saw_sleep: true) }
+}
+
+fn Bench.begin_nap(edit self, task: Int, reason: Str, saw_sleep: Bool) {
+  @naps.push(Nap { task, reason, locks: @now.held[task], start: @ticks.size, saw_sleep })
+}
+
+// Returns the position in `naps` of the sleep that the recorder is watching.
+fn Bench.nap_of(self, task: Int) -> Int? {
+  if not @now.is_recording or @now.asleep_on[task] is none { return none }
+  @naps.find_last_where(nap => nap.task == task)
 }
 
 fn Bench.wake(edit self, task: Int) {
+  if @nap_of(task) is some(nap) { @naps[nap].saw_wake = true }
   if @now.asleep_on[task].take() is not none { @log("wake {task_names[task]}") }
 }
 
@@ -175,7 +203,11 @@ fn Bench.resume(edit self) {
   now = copy @now
   for task, name in task_names {
     for job in now.open[task] { @log("state open {name} {@jobs[job].number}") }
-    if now.asleep_on[task] is some(reason) { @log("state sleeps {name} {reason}") }
+    if now.asleep_on[task] is some(reason) {
+      @log("state sleeps {name} {reason}")
+      @begin_nap(task, reason, saw_sleep: false)
+    }
+
     for lock in now.held[task] { @log_lock("state holds", task, lock) }
     if now.wanted[task] is some(lock) { @log_lock("state waits", task, lock) }
   }

@@ -4,7 +4,7 @@ import sim
 import ./helpers { recorded }
 
 // Each of these can be repeated for ever, in any mix. Every name and number in it is a new one.
-type Move = lock | unlock_oldest | unlock_newest | time_out | release | finish | nest | gap
+type Move = lock | unlock_oldest | unlock_newest | time_out | release | finish | nest | sleep | gap
 
 data Writer {
   lines: List<Text> = ["0 switch low"],
@@ -39,6 +39,10 @@ fn Writer.make(edit self, move: Move) {
     }
     :nest => for event in ["enter a{new}", "enter b{new}", "exit b{new}", "exit a{new}"] {
       @log(event)
+    }
+    :sleep => {
+      @log("sleep low {new}")
+      @log("wake low")
     }
     :gap => {
       @held = Deque()

@@ -181,6 +181,23 @@ test "the worst episode is the one that lost most, and not the longest" with sce
   })
 }
 
+test "sleeps with a lock held end the report, unless --task leaves them out" with scenarios {
+  with_tool(() => {
+    trace = "0 switch log\n0 lock log bus\n2 sleep log flash\n9 end\n"
+    options = each("", " --worst 0 --episodes 0", " --task log")
+    expect run_command("tasks -{options}", input: trace).stdout.ends_with("""
+      none
+
+      SLEEPS WITH A LOCK HELD
+        task  lock  asleep on  sleeps  ticks  longest  from
+        log   bus   flash           1      7       7+     2
+
+      """)
+
+    expect run_command("tasks - --task pitch", input: trace).stdout.ends_with("URGENT WORK\nnone\n")
+  })
+}
+
 test "--list prints every activation" with scenarios {
   with_tool(() => {
     expect run_command("tasks - --list", input: three_activations).stdout == """

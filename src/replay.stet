@@ -4,7 +4,7 @@ import ./events { Event, Fact, LockCall }
 import ./gaps { Gap, Gaps }
 import ./locks { LockId, Locks }
 import ./processor { Processor }
-import ./sleeps { Sleeps }
+import ./sleeps { Sleeps, Start }
 import ./syntax { Tick, refuse }
 import ./task_set { TaskId, TaskSet }
 import ./verdicts { Verdict }
@@ -202,9 +202,9 @@ fn Replay.apply(edit self, event: Event) {
     :lock_call(call, task, lock) => @apply_lock_call(call, task, @locks.named(lock))
     :sleep(task, reason) => {
       @check_can_act(task)
-      @sleeps.begin(@set, @now, task, reason)
+      @sleeps.begin(@set, Start { tick: @now, saw_sleep: true }, task, reason)
     }
-    :wake(task) => @sleeps.wake(@set, @now, task)
+    :wake(task) => @sleeps.wake(@set, @locks, @now, task)
     :gap => @begin_gap()
     :state(_) | :resume(_) => refuse("there is no gap to resume from")
     :end => @end()
@@ -257,7 +257,7 @@ fn Replay.begin_gap(edit self) {
   proved require @phase is :recording
 
   @processor.begin_gap(@now)
-  @sleeps.cut_off(@now)
+  @sleeps.cut_off(@set, @locks, @now)
   @locks.begin_gap(@now)
   @phase = :in_gap(@now)
 }
@@ -274,7 +274,7 @@ fn Replay.restate(edit self, gap_start: Tick, fact: Fact) {
     }
     :sleeps(task, reason) => {
       @locks.check_not_waiting(@set, task)
-      @sleeps.begin(@set, @now, task, reason)
+      @sleeps.begin(@set, Start { tick: @now, saw_sleep: false }, task, reason)
     }
     :inside(interrupt) => @processor.enter(@now, interrupt)
   }
@@ -295,7 +295,7 @@ fn Replay.end(edit self) {
   gap_start = @gap_start()
   if gap_start is some(start) { @gaps.add(Gap { start, end: @now }) }
   for edit ledger in @ledgers.items { ledger.end(@now, gap_start) }
-  @sleeps.cut_off(@now)
+  @sleeps.cut_off(@set, @locks, @now)
   @phase = :ended
 }
 

@@ -2,6 +2,7 @@
 import unicode { Align }
 import ./cases
 import ./episodes { Episode }
+import ./hazards { Hazard }
 import ./processor { InterruptId, Owner }
 import ./replay { Recording }
 import ./task_set { TaskId }
@@ -20,6 +21,8 @@ pub fn write<E>(recording: Recording, contents: Contents, print: fn([u8]) fails 
   print("\n{deadlines(recording, contents.tasks)}")
   if contents.worst_count > 0 { write_worst_cases(recording, contents, print) }
   write_episodes(recording, contents, print)
+  found = hazards.find(recording, contents.tasks)
+  if not found.is_empty() { print("\n{hazard_table(found)}") }
 }
 
 fn processor_time(recording: Recording) -> Text {
@@ -84,4 +87,27 @@ fn write_episodes<E>(recording: Recording, contents: Contents, print: fn([u8]) f
   if rows.size == 1 { return print("none\n") }
   print(unicode.format_table(rows, [:left, :left, :right, :right, :right]))
   for episode in shown { print("\n{episodes.explain(recording, episode)}") }
+}
+
+fn hazard_table(found: [Hazard]) -> Text {
+  var rows: List<List<Text>> = [
+    ["", "task", "lock", "asleep on", "sleeps", "ticks", "longest", "from"],
+  ]
+
+  for Hazard { task, lock, reason, tally } in found {
+    longest = "{tally.longest.ticks()}{if tally.longest.is_whole { "" } else { "+" }}"
+    rows.push([
+      "",
+      task,
+      lock,
+      reason,
+      "{tally.sleeps}",
+      "{tally.ticks}",
+      longest,
+      "{tally.longest.start}",
+    ])
+  }
+
+  "SLEEPS WITH A LOCK HELD\n"
+    + unicode.format_table(rows, List.filled(4, Align.left) + List.filled(4, Align.right))
 }

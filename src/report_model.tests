@@ -1,6 +1,6 @@
 // Compares what a reviewer reads with the tick-by-tick model: every word and number of the report
 // and of each timeline. Spacing is left to the examples.
-import ./bench { Bench, deadlines, priorities, run_bench, task_names }
+import ./bench { Bench, deadlines, lock_names, priorities, run_bench, task_names }
 import ./cases
 import ./helpers { recorded }
 import ./model { Seen, account, expected_verdict, length, owner_of, seen_jobs, tally }
@@ -140,6 +140,32 @@ fn expected_delays(bench: Bench, count: Int) -> List<Text> {
   squeezed("DELAYS BY LESS URGENT WORK\n{heading}") + rows + shown
 }
 
+fn expected_sleeps(bench: Bench) -> List<Text> {
+  var rows = List<Text>(), totals = List<Int>()
+  for name in task_names.sorted() {
+    for lock, lock_name in lock_names {
+      for reason in ["adc", "dma"] {
+        naps = bench.naps.filter(nap => {
+          task_names[nap.task] == name and nap.locks.has(lock) and nap.reason == reason
+        })
+
+        lengths = naps.map(nap => nap.ticks)
+        longest = naps[largest_first(lengths, 1).first() else continue]
+        plus = if longest.saw_sleep and longest.saw_wake { "" } else { "+" }
+        rows.push(
+          "{name} {lock_name} {reason} {naps.size} {lengths.sum()} {longest.ticks}{plus} {longest.start}"
+        )
+
+        totals.push(lengths.sum())
+      }
+    }
+  }
+
+  if rows.is_empty() { return [] }
+  squeezed("SLEEPS WITH A LOCK HELD\ntask lock asleep on sleeps ticks longest from")
+    + largest_first(totals, rows.size).map(at => rows[at])
+}
+
 fn expected_report(bench: Bench, worst_count: Int, episode_count: Int) -> List<Text> {
   var rows = squeezed("DEADLINES\ntask priority deadline met missed unknown unseen worst")
   var worst = squeezed("WORST CASES")
@@ -151,7 +177,11 @@ fn expected_report(bench: Bench, worst_count: Int, episode_count: Int) -> List<T
 
   if worst.size == 1 { worst.push("none") }
   if worst_count == 0 { worst.clear() }
-  expected_time(bench) + rows + worst + expected_delays(bench, episode_count)
+  expected_time(bench)
+    + rows
+    + worst
+    + expected_delays(bench, episode_count)
+    + expected_sleeps(bench)
 }
 
 test "the whole report matches the model" (seed: u64) {

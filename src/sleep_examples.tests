@@ -183,3 +183,174 @@ test "a timeline shows when a chain ends at a sleeper" with scenarios {
 
     """)
 }
+
+test "a less urgent holder that sleeps causes an episode, even on an idle processor"
+    with scenarios {
+  trace = """
+    0 switch logger
+    2 lock logger bus
+    4 sleep logger flash
+    4 switch idle
+    10 release pitch 1
+    10 switch pitch
+    12 wait pitch bus
+    12 switch idle
+    33 enter spi
+    34 wake logger
+    34 exit spi
+    34 switch logger
+    35 sleep logger flash
+    35 switch idle
+    40 wake logger
+    40 switch logger
+    42 unlock logger bus
+    42 lock pitch bus
+    42 switch pitch
+    50 unlock pitch bus
+    52 finish pitch 1
+    """
+
+  expect run_on(two_tasks, trace, "--worst 0") == printed("""
+    PROCESSOR TIME
+    52 ticks, from 0 to 52, with 0 gaps
+      12  23.1%  task pitch
+       7  13.5%  task logger
+       1   1.9%  interrupt spi
+      32  61.5%  idle
+       0   0.0%  trace gap
+
+    DEADLINES
+      task    priority  deadline  met  missed  unknown  unseen  worst
+      pitch         30        40    0       1        0       0     42
+      logger         1       400    0       0        0       0      -
+
+    DELAYS BY LESS URGENT WORK
+      task   episodes  ticks lost  worst
+      pitch         1          30     30
+
+    pitch #1: lost 30 ticks to less urgent work, from 12 to 42
+      27  90.0%  needs bus, held by logger, which is asleep on flash
+       3  10.0%  needs bus, held by logger; logger ran
+
+    SLEEPS WITH A LOCK HELD
+      task    lock  asleep on  sleeps  ticks  longest  from
+      logger  bus   flash           2     35       30     4
+
+    """)
+}
+
+test "a more urgent holder that sleeps causes no episode, and has a row for each lock"
+    with scenarios {
+  trace = """
+    0 release pitch 1
+    0 release nav 1
+    0 switch pitch
+    1 lock pitch table
+    1 lock pitch bus
+    2 sleep pitch adc
+    2 switch nav
+    4 wait nav bus
+    4 switch logger
+    14 wake pitch
+    14 switch pitch
+    15 unlock pitch bus
+    15 lock nav bus
+    15 unlock pitch table
+    16 finish pitch 1
+    16 switch nav
+    18 unlock nav bus
+    20 finish nav 1
+    """
+
+  expect run_on(three_tasks, trace) == printed("""
+    PROCESSOR TIME
+    20 ticks, from 0 to 20, with 0 gaps
+       4  20.0%  task pitch
+       6  30.0%  task nav
+      10  50.0%  task logger
+       0   0.0%  idle
+       0   0.0%  trace gap
+
+    DEADLINES
+      task    priority  deadline  met  missed  unknown  unseen  worst
+      pitch         30        40    1       0        0       0     16
+      nav           20       120    1       0        0       0     20
+      logger         1       400    0       0        0       0      -
+
+    WORST CASES
+    pitch #1: met its deadline of 40, with 24 to spare
+      released at 0, finished at 16
+      response 16 = 4 running + 12 waiting
+      12  75.0%  asleep on adc
+       4  25.0%  running
+
+    nav #1: met its deadline of 120, with 100 to spare
+      released at 0, finished at 20
+      response 20 = 6 running + 14 waiting
+      10  50.0%  needs bus, held by pitch, which is asleep on adc
+       6  30.0%  running
+       3  15.0%  preempted by pitch
+       1   5.0%  needs bus, held by pitch; pitch ran
+
+    DELAYS BY LESS URGENT WORK
+    none
+
+    SLEEPS WITH A LOCK HELD
+      task   lock   asleep on  sleeps  ticks  longest  from
+      pitch  bus    adc             1     12       12     2
+      pitch  table  adc             1     12       12     2
+
+    """)
+}
+
+test "a sleep that a gap interrupts counts twice, and its length is a lower bound" with scenarios {
+  trace = """
+    0 release logger 1
+    0 release pitch 1
+    0 switch pitch
+    0 lock pitch bus
+    0 sleep pitch dma
+    0 switch logger
+    1 lock logger table
+    2 sleep logger flash
+    2 switch idle
+    6 gap
+    10 state open logger 1
+    10 state holds logger table
+    10 state sleeps logger flash
+    10 resume idle
+    17 wake logger
+    17 switch logger
+    18 unlock logger table
+    20 finish logger 1
+    """
+
+  expect run_on(two_tasks, trace, "--task logger") == printed("""
+    PROCESSOR TIME
+    20 ticks, from 0 to 20, with 1 gap
+       0   0.0%  task pitch
+       5  25.0%  task logger
+      11  55.0%  idle
+       4  20.0%  trace gap
+
+    DEADLINES
+      task    priority  deadline  met  missed  unknown  unseen  worst
+      logger         1       400    0       0        1       0     20
+
+    WORST CASES
+    logger #1: unknown, since it touches a trace gap
+      released at 0, finished at 20
+      response 20 = 5 running + 15 waiting
+      11  55.0%  asleep on flash
+       5  25.0%  running
+       4  20.0%  unknown, in a trace gap
+
+    DELAYS BY LESS URGENT WORK
+    none
+
+    SLEEPS WITH A LOCK HELD
+      task    lock   asleep on  sleeps  ticks  longest  from
+      logger  table  flash           2     11       7+    10
+
+    """)
+}

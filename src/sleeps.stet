@@ -1,19 +1,41 @@
 // Which tasks were asleep at each tick, and on what.
 import ./history { History }
+import ./holdings { View }
+import ./locks { Locks }
 import ./syntax { Tick, refuse }
 import ./task_set { TaskId, TaskSet }
 
 // What a task sleeps on, such as a transfer or a timer.
 pub type ReasonId = index of Sleeps.reason_names
 
+// If the `sleep` line was lost in a gap, the tick is where that gap ends.
+pub data Start { tick: Tick, saw_sleep: Bool }
+
+// A sleep with a lock held, for the ticks in `start..end`.
+pub data Sleep {
+  reason: ReasonId,
+  start: Tick,
+  end: Tick,
+  is_whole: Bool,  // Both its `sleep` and its `wake` were recorded.
+  held: View,
+} where start <= end
+
+pub fn Sleep.ticks(self) -> Tick { @end - @start }
+
 pub type Sleeps {
   pub readonly reason_names: List<Text> = [],
   reason_ids: Map<Text, ReasonId> = Map(),
   pub readonly reason: SideTable<TaskId, History<ReasonId?>>,  // This is none while it's awake.
+  latest_start: SideTable<TaskId, Start>,
+  pub readonly with_locks: SideTable<TaskId, List<Sleep>>,  // in order of time
 }
 
 pub fn Sleeps.new(set: TaskSet) -> Sleeps {
-  Sleeps { reason: SideTable.filled(set.tasks, History<ReasonId?>.new(none)) }
+  Sleeps {
+    reason: SideTable.filled(set.tasks, History<ReasonId?>.new(none)),
+    latest_start: SideTable.filled(set.tasks, Start { tick: 0, saw_sleep: false }),
+    with_locks: SideTable.filled(set.tasks, List<Sleep>()),
+  }
 }
 
 // What `task` is asleep on at `tick`, if anything.
@@ -21,23 +43,34 @@ pub spec fn Sleeps.at(self, task: TaskId, tick: Tick) -> ReasonId? {
   (try @reason.get(task)).at(tick)
 }
 
-pub fn Sleeps.begin(edit self, set: TaskSet, tick: Tick, task: TaskId, name: Str) {
+pub fn Sleeps.begin(edit self, set: TaskSet, start: Start, task: TaskId, name: Str) {
   @check_awake(set, task)
   id = @reason_ids.get_or_insert(name, ReasonId(@reason_names.size))
   if Int(id) == @reason_names.size { @reason_names.push(name) }
-  @reason[task].set(tick, id)
+  @reason[task].set(start.tick, id)
+  @latest_start[task] = start
 }
 
-pub fn Sleeps.wake(edit self, set: TaskSet, tick: Tick, task: TaskId) {
+pub fn Sleeps.wake(edit self, set: TaskSet, locks: Locks, tick: Tick, task: TaskId) {
   if @reason[task].latest() is none { refuse("{set.tasks[task].name} isn't asleep") }
-  @reason[task].set(tick, none)
+  @end(locks, tick, task, saw_wake: true)
 }
 
-// Ends every sleep, at a gap or at the end of the trace.
-pub fn Sleeps.cut_off(edit self, tick: Tick) {
-  for edit reason in @reason.items {
-    if reason.latest() is not none { reason.set(tick, none) }
-  }
+// Ends every sleep, at a gap or at the end of the trace. The locks mustn't be forgotten yet.
+pub fn Sleeps.cut_off(edit self, set: TaskSet, locks: Locks, tick: Tick) {
+  for task: TaskId, _ in set.tasks { @end(locks, tick, task, saw_wake: false) }
+}
+
+// A sleeper's locks don't change, but after a gap they may be stated later than its sleep is. So
+// they're looked at here, and not as the sleep begins.
+fn Sleeps.end(edit self, locks: Locks, tick: Tick, task: TaskId, saw_wake: Bool) {
+  reason = @reason[task].latest() else return
+  @reason[task].set(tick, none)
+
+  held = locks.held[task].latest_view() else return
+  start = @latest_start[task]
+  is_whole = start.saw_sleep and saw_wake
+  @with_locks[task].push(Sleep { reason, start: start.tick, end: tick, is_whole, held })
 }
 
 pub fn Sleeps.check_awake(self, set: TaskSet, task: TaskId) {
