@@ -1,6 +1,6 @@
 // Why an activation was, or wasn't, running at each of its ticks.
 import ./activations { Activation }
-import ./chains { Link, is_chain, is_circle, is_complete, last_holder }
+import ./chains { Link, is_chain, is_circle, is_complete, last_holder, reached }
 import ./locks { LockId }
 import ./processor { InterruptId, Owner, count_stretch, ticks_owned }
 import ./replay { Recording }
@@ -54,8 +54,7 @@ pub spec fn is_true_of(recording: Recording, task: TaskId, cause: Cause, tick: T
       and is_chain(recording.locks, task, chain, tick)
       and is_complete(recording.locks, task, chain, owner, tick)
       and recording.sleeps.at(last_holder(task, chain), tick) == on
-      and every link in chain { owner != :task(link.holder) }
-      and owner != :task(task)
+      and every i in 0..=chain.size { owner != :task(reached(task, chain, i)) }
       and owner != :gap
     :deadlocked(chain) => is_awake
       and is_chain(recording.locks, task, chain, tick)

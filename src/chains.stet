@@ -47,6 +47,22 @@ pub spec fn is_circle(task: TaskId, links: [Link]) -> Bool {
   any i in 0..links.size { reached(task, links, i) == last_holder(task, links) }
 }
 
+// A task waits for one lock, and a lock has one holder, so two chains from a task can't part ways.
+pub proof fn chains_agree(
+  locks: Locks,
+  task: TaskId,
+  a: [Link],
+  b: [Link],
+  tick: Tick,
+  count: Int,
+) {
+  require is_chain(locks, task, a, tick), is_chain(locks, task, b, tick)
+  require 0 <= count <= min(a.size, b.size)
+  claim reached(task, a, count) == reached(task, b, count)
+
+  if count > 0 { chains_agree(locks, task, a, b, tick, count - 1) }
+}
+
 // Returns the chain that `task` is behind at `start`. `owner` has the processor until `limit`.
 pub fn follow(locks: Locks, task: TaskId, owner: Owner, start: Tick, limit: Tick) -> Chain {
   require start < limit
@@ -61,11 +77,15 @@ pub fn follow(locks: Locks, task: TaskId, owner: Owner, start: Tick, limit: Tick
     every tick in start..result.end { is_complete(locks, task, result.links, owner, tick) }
   }
 
+  // It's never followed through the task that has the processor.
+  claim every i in 0..result.links.size { owner != :task(reached(task, result.links, i)) }
+
   spec task_ids = 1 << 32
   var links = List<Link>(), waiter = task, end = limit
   while owner != :task(waiter) {
     invariant start < end <= limit and waiter == last_holder(task, links)
     invariant every tick in start..end { is_chain(locks, task, links, tick) }
+    invariant every i in 0..links.size { owner != :task(reached(task, links, i)) }
 
     // The walk ends, since it never passes a holder twice, and there are only so many.
     invariant links.all_distinct(link => Int(link.holder))

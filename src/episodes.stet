@@ -130,6 +130,22 @@ pub fn is_inversion(recording: Recording, task: TaskId, cause: Cause) -> Bool {
     if is_lost(recording, task, tick) and is_true_of(recording, task, cause, tick) { result }
   }
 
+  prove every tick: Tick {
+    if is_true_of(recording, task, cause, tick) and cause is not :deadlocked(_) {
+      is_less_urgent_work(recording, task, tick)
+        == if cause is :behind_sleeper(chain, _) {
+          is_less_urgent(recording, last_holder(task, chain), task)
+        } else {
+          is_less_urgent_running(recording, task, tick)
+        }
+    }
+  } by {
+    only_sleeper(recording, task, cause, tick)
+    if cause is :behind_sleeper(chain, _) {
+      prove is_behind_sleeper(recording, task, last_holder(task, chain), tick)
+    }
+  }
+
   match cause {
     :passed_over(_, _) => true
     :blocked(_, meanwhile) =>
@@ -144,6 +160,27 @@ pub fn is_inversion(recording: Recording, task: TaskId, cause: Cause) -> Bool {
       | :deadlocked(_)
       | :asleep(_)
       | :gap => false
+  }
+}
+
+// A task is behind the sleeper that its cause names, if any, and no other.
+proof fn only_sleeper(recording: Recording, task: TaskId, cause: Cause, tick: Tick) {
+  require is_true_of(recording, task, cause, tick), cause is not :deadlocked(_)
+  claim every holder: TaskId {
+    if is_behind_sleeper(recording, task, holder, tick) {
+      cause is :behind_sleeper(chain, _) and last_holder(task, chain) == holder
+    }
+  }
+
+  prove every other: Cause {
+    if other is :behind_sleeper(ahead, _) and is_true_of(recording, task, other, tick) {
+      cause is :behind_sleeper(chain, _) and last_holder(task, chain) == last_holder(task, ahead)
+    }
+  } by {
+    if other is :behind_sleeper(ahead, _)
+        and cause is :blocked(chain, _) | :behind_sleeper(chain, _) {
+      chains.chains_agree(recording.locks, task, ahead, chain, tick, min(ahead.size, chain.size))
+    }
   }
 }
 
