@@ -199,6 +199,11 @@ pub fn find(recording: Recording, task: TaskId) -> List<Episode> {
     misses_none(recording, task, result, activation.turn, activation.end)
   }
 
+  // A task's own sleep is never counted as lost.
+  claim every episode in result {
+    every tick in episode.start..episode.end { recording.sleeps.at(task, tick) is none }
+  }
+
   // No tick is in two episodes.
   claim are_in_order(result, Int.max_value())
 

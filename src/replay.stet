@@ -65,7 +65,7 @@ pub type Replay {
   gaps: Gaps = Gaps(),
   phase: Phase = :not_started,
 }
-  claim @processor.owners.last_change() <= @now
+  claim @processor.owners.last_change() <= @now and @sleeps.is_up_to(@now)
   claim (@gap_start() else @now) <= @now
     and every gap in @gaps.all { gap.end <= (@gap_start() else @now) }
 
@@ -102,9 +102,30 @@ spec fn adds_marks(before: [Ledger], after: [Ledger], tick: Tick, event: Event) 
     and every i, ledger in after { ledger.marks == before[i].marks + marks_of(tick, event, i) }
 }
 
+// Whether `after` is what a line at `at` makes of the sleeps in `before`. Earlier ticks don't
+// change.
+spec fn updates_sleeps(before: Sleeps, after: Sleeps, at: Tick, event: Event) -> Bool {
+  before.reason_names.is_prefix_of(after.reason_names) and every task: TaskId {
+    every tick: Tick {
+      reason = after.at(task, tick)
+      match event {
+        _ if tick < at => reason == before.at(task, tick)
+        :sleep(sleeper, name) | :state(:sleeps(sleeper, name)) if sleeper == task =>
+          reason is some(id) and after.reason_names.get(Int(id)) == name
+        :wake(sleeper) if sleeper == task => reason is none
+        :gap | :end => reason is none
+        else => reason == before.at(task, tick)
+      }
+    }
+  }
+}
+
 pub fn Replay.new(take set: TaskSet) -> Replay {
   claim result.gap_starts().is_empty()
   claim every ledger in result.ledgers.items { ledger.marks.is_empty() }
+  claim every task: TaskId {
+    every tick: Tick { result.sleeps.at(task, tick) is none }
+  }
 
   ledgers = SideTable<TaskId, Ledger>.filled_by(set.tasks, task => Ledger(task.name))
   Replay { locks: Locks(set), sleeps: Sleeps(set), set, ledgers }
@@ -131,6 +152,12 @@ pub fn Replay.add_line(edit self, line: [u8]) {
     adds_marks(old @ledgers.items, @ledgers.items, at, what)
   }
 
+  // A task is asleep from its `sleep` or `state sleeps` line, on what that names, until its `wake`,
+  // a `gap` or the `end`, and at no other tick.
+  claim if succeeds and events.parse_line(line, old @set) returns some((at, what)) {
+    updates_sleeps(old @sleeps, @sleeps, at, what)
+  }
+
   (tick, event) = events.parse_line(line, @set) else return
   @advance_to(tick)
   if @gap_start() is some(start) { @apply_in_gap(start, event) } else { @apply(event) }
@@ -153,6 +180,14 @@ pub fn Replay.finish(take self) -> Recording? {
       and every i, ledger in recording.ledgers.items {
         ledger.marks == (old @ledgers).items[i].marks
       }
+  }
+
+  claim if result is some(recording) {
+    recording.sleeps.reason_names == old @sleeps.reason_names and every task: TaskId {
+      every tick in 0..recording.end {
+        recording.sleeps.at(task, tick) == (old @sleeps).at(task, tick)
+      }
+    }
   }
 
   if @phase is :not_started { return none }
@@ -185,6 +220,7 @@ fn Replay.advance_to(edit self, tick: Tick) {
 fn Replay.apply(edit self, event: Event) {
   proved require @phase is :recording
   claim if succeeds { adds_marks(old @ledgers.items, @ledgers.items, @now, event) }
+  claim if succeeds { updates_sleeps(old @sleeps, @sleeps, @now, event) }
   claim @gaps.all == old @gaps.all and (@gap_start() is not none) == (event is :gap)
 
   match event {
@@ -243,6 +279,7 @@ fn Replay.apply_in_gap(edit self, start: Tick, event: Event) {
   proved require @gap_start() == start
   claim @gap_starts() == (old self).gap_starts()
   claim if succeeds { adds_marks(old @ledgers.items, @ledgers.items, @now, event) }
+  claim if succeeds { updates_sleeps(old @sleeps, @sleeps, @now, event) }
 
   match event {
     :state(fact) => @restate(start, fact)
@@ -257,7 +294,7 @@ fn Replay.begin_gap(edit self) {
   proved require @phase is :recording
 
   @processor.begin_gap(@now)
-  @sleeps.cut_off(@set, @locks, @now)
+  @sleeps.cut_off(@locks, @now)
   @locks.begin_gap(@now)
   @phase = :in_gap(@now)
 }
@@ -295,7 +332,7 @@ fn Replay.end(edit self) {
   gap_start = @gap_start()
   if gap_start is some(start) { @gaps.add(Gap { start, end: @now }) }
   for edit ledger in @ledgers.items { ledger.end(@now, gap_start) }
-  @sleeps.cut_off(@set, @locks, @now)
+  @sleeps.cut_off(@locks, @now)
   @phase = :ended
 }
 

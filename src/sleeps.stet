@@ -29,6 +29,8 @@ pub type Sleeps {
   latest_start: SideTable<TaskId, Start>,
   pub readonly with_locks: SideTable<TaskId, List<Sleep>>,  // in order of time
 }
+  claim every name, id in @reason_ids { @reason_names.get(Int(id)) == name }
+  claim every method { (old @reason_names).is_prefix_of(@reason_names) }
 
 pub fn Sleeps.new(set: TaskSet) -> Sleeps {
   Sleeps {
@@ -41,6 +43,11 @@ pub fn Sleeps.new(set: TaskSet) -> Sleeps {
 // What `task` is asleep on at `tick`, if anything.
 pub spec fn Sleeps.at(self, task: TaskId, tick: Tick) -> ReasonId? {
   (try @reason.get(task)).at(tick)
+}
+
+// Whether nothing has been recorded for a later tick than `now`.
+pub spec fn Sleeps.is_up_to(self, now: Tick) -> Bool {
+  every history in @reason.items { history.last_change() <= now }
 }
 
 pub fn Sleeps.begin(edit self, set: TaskSet, start: Start, task: TaskId, name: Str) {
@@ -57,8 +64,25 @@ pub fn Sleeps.wake(edit self, set: TaskSet, locks: Locks, tick: Tick, task: Task
 }
 
 // Ends every sleep, at a gap or at the end of the trace. The locks mustn't be forgotten yet.
-pub fn Sleeps.cut_off(edit self, set: TaskSet, locks: Locks, tick: Tick) {
-  for task: TaskId, _ in set.tasks { @end(locks, tick, task, saw_wake: false) }
+pub fn Sleeps.cut_off(edit self, locks: Locks, tick: Tick) {
+  proved require @is_up_to(tick)
+  claim @is_up_to(tick) and @reason_names == old @reason_names
+  claim every task: TaskId {
+    every t: Tick {
+      @at(task, t) == if t < tick { (old self).at(task, t) } else { none }
+    }
+  }
+
+  for index in 0..@reason.items.size {
+    invariant @is_up_to(tick) and @reason.items.size == old @reason.items.size
+    invariant every task: TaskId {
+      every t: Tick {
+        @at(task, t) == if t < tick or Int(task) >= index { (old self).at(task, t) } else { none }
+      }
+    }
+
+    @end(locks, tick, TaskId(index), saw_wake: false)
+  }
 }
 
 // A sleeper's locks don't change, but after a gap they may be stated later than its sleep is. So
