@@ -52,3 +52,36 @@ awk 'BEGIN {
 
 "$PROGRAM" tasks chain > out
 grep -q '101  100.0%  needs l198, held by t198, .*, which needs l0, held by t0; t0 ran$' out
+
+# In every period, log sleeps with the lock that loop needs, and nothing runs meanwhile.
+printf 'loop priority 2 deadline 10\nlog priority 1 deadline 10\n' > tasks
+awk 'BEGIN {
+  for (n = 1; n <= 100000; n++) {
+    tick = n * 20
+    print tick, "switch log"
+    print tick, "lock log bus"
+    print tick, "sleep log flash"
+    print tick + 1, "release loop", n
+    print tick + 1, "switch loop"
+    print tick + 1, "wait loop bus"
+    print tick + 1, "switch idle"
+    print tick + 5, "wake log"
+    print tick + 5, "switch log"
+    print tick + 5, "unlock log bus"
+    print tick + 5, "lock loop bus"
+    print tick + 5, "switch loop"
+    print tick + 6, "sleep loop dma" n
+    print tick + 6, "switch idle"
+    print tick + 9, "wake loop"
+    print tick + 9, "switch loop"
+    print tick + 9, "unlock loop bus"
+    print tick + 9, "finish loop", n
+  }
+}' > sleeps
+
+"$PROGRAM" tasks sleeps > out
+grep -qE '^  loop +100000 +400000 +4$' out
+grep -qE '^  log +bus +flash +100000 +500000 +5 +20$' out
+[ "$(grep -cE '^  loop +bus +dma[0-9]+ +1 +3 +3 ' out)" = 100000 ]
+"$PROGRAM" tasks sleeps --list > out
+[ "$(tail -n 1 out)" = loop,100000,met,2000001,2000009,8,true,1,0,0,0,4,0,0,0,3 ]
