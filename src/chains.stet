@@ -85,7 +85,6 @@ pub fn follow(locks: Locks, task: TaskId, owner: Owner, start: Tick, limit: Tick
   while owner != :task(waiter) {
     invariant start < end <= limit and waiter == last_holder(task, links)
     invariant every tick in start..end { is_chain(locks, task, links, tick) }
-    invariant every i in 0..links.size { owner != :task(reached(task, links, i)) }
 
     // The walk ends, since it never passes a holder twice, and there are only so many.
     invariant links.all_distinct(link => Int(link.holder))

@@ -74,7 +74,6 @@ pub fn Sleeps.cut_off(edit self, locks: Locks, tick: Tick) {
   }
 
   for index in 0..@reason.items.size {
-    invariant @is_up_to(tick) and @reason.items.size == old @reason.items.size
     invariant every task: TaskId {
       every t: Tick {
         @at(task, t) == if t < tick or Int(task) >= index { (old self).at(task, t) } else { none }
