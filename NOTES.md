@@ -38,18 +38,17 @@ These were decided here. The owner may want them otherwise.
   out. Locks aren't recursive, may be unlocked in any order, and may be held past a finish.
 - A waiter counts as ready from the moment that its lock is free.
 - To sleep, a task must be running, outside any interrupt, and neither asleep nor waiting for a
-  lock. It keeps its locks, and needs no open activation. Only a sleeper can be woken, whoever has
-  the processor, and a release doesn't wake it.
+  lock. It needs no open activation. Only a sleeper can be woken, whoever has the processor, and a
+  release doesn't wake it.
 - A sleeper's `finish`, `lock`, `unlock` and `wait` are refused, and so is a `switch` to it, but
   `resume` may name it. After a gap, a task may have one `state sleeps`, and if it has both that and
   `state waits`, the later line is refused.
 - Ticks in which a sleeper still has the processor are explained as if it were awake, in its own
-  cases and in others'. In any other tick, whoever ran, each of its open activations is asleep, which
-  is waiting, and a chain that ends at it names its sleep and not who ran.
+  cases and in others'.
 - Urgency goes by the task file, and not by an inherited priority. Interrupts, and tasks of equal
   priority, are never less urgent work.
-- A tick behind a sleeping holder is lost exactly when that holder is less urgent than the waiting
-  task. Any other tick goes by who ran, and not by who held the lock.
+- Unless a chain ends at a sleeping holder, a tick's loss goes by who ran, and not by who held the
+  lock.
 - Ticks in a deadlock aren't part of an episode's loss, since the task couldn't have run anyway.
 - An episode belongs to the task's oldest open activation. It also ends when that activation does,
   or at a tick in a gap or of the task's own sleep.

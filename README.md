@@ -1,9 +1,9 @@
 # whylate
 
 Explains why a periodic task ran late. It reads task priorities and deadlines, and a scheduler trace
-from one processor. It rebuilds every activation, separates its own work from preemption and from
-chains of lock holders, and prints each task's worst cases, and the episodes in which less urgent
-work delayed it.
+from one processor. It rebuilds every activation, separates its own work from preemption, sleeps and
+chains of lock holders, and prints each task's worst cases, the episodes in which less urgent work
+delayed it, and its sleeps with a lock held.
 
     stet build -o tmp/whylate
     tmp/whylate example/tasks.txt example/trace.txt
@@ -55,6 +55,9 @@ is so: `state open TASK N` for each unfinished activation, oldest first, `state 
 `state waits TASK LOCK`, `state sleeps TASK WHAT`, and `state inside IRQ`, outermost first. A
 recording that joins a running system begins with a `gap`, and then these.
 
+A trace that was cut short, as when the writer of a pipe dies, is reported as far as it goes, with
+no warning.
+
 ## Reading the output
 - **met**: the release and finish were recorded, within the deadline, and no gap touches them or
   lies between. **missed**: it was seen open past its deadline. Any other activation is **unknown**.
@@ -63,6 +66,7 @@ recording that joins a running system begins with a `gap`, and then these.
   CSV, `whole` is then false.
 - An activation is **queued** until the one before it finishes. If that finish wasn't recorded, the
   case says "queued until at least".
+- A task shows as **running** whenever it has the processor, so one that spins on a lock does too.
 - Once a sleeping task has given up the processor, each of its open activations is **asleep**,
   whoever runs. Those ticks are waiting, and are never lost to less urgent work.
 - A chain that ends at such a task reads `needs bus, held by logger, which is asleep on flash`. Its
@@ -80,8 +84,8 @@ recording that joins a running system begins with a `gap`, and then these.
   inheritance or a priority ceiling.
 
 ## What's proved and what's tested
-The program first replays the trace into a record of activations, gaps, and who had the processor
-and each lock. These are proved of the replay, for each line that it's given:
+The program first replays the trace into a record of activations, gaps, who was asleep, and who
+had the processor and each lock. These are proved of the replay, for each line that it's given:
 
 - The record's gaps are exactly the trace's `gap` lines. Each lasts until its `resume` or the end of
   the trace, and its ticks, and no others, belong to a gap.
@@ -90,6 +94,8 @@ and each lock. These are proved of the replay, for each line that it's given:
   line is only tested.
 - After a task's release, its next release has to have the next number. Only the code for the end
   of a gap can excuse a skip. That this code runs for no other line is only tested.
+- A task is asleep from its `sleep` or `state sleeps` line, on what that line names, until its
+  `wake`, a `gap` or the end, and at no other tick. Parsing the lines about sleeps is only tested.
 - Nothing is reported until the trace has been read, or once a line of it has been refused.
 
 These are proved for any record:
@@ -105,13 +111,17 @@ These are proved for any record:
 - The cause that's found for a run of ticks is true at each of them. In a chain, each task was
   waiting for the named lock, and the next task held it. No chain is cut short, and one that's
   called a deadlock is a circle. Nobody is blamed for a tick in a gap.
+- A tick is put down to a sleep only if that task was asleep then, on the thing that's named, and
+  didn't have the processor. Outside a gap, a task's own such ticks are all put down to its sleep,
+  and a chain that ends at such a holder says so.
 - No row of a case's or an episode's table has more ticks than its cause was true for. A timeline
   has each of the activation's ticks once, in order, and each row is true of all of its ticks.
-- An episode lies in one activation's turn, with no tick in a gap and none that the task ran in. It
-  starts and ends with less urgent work, and its loss is at most the ticks that such work had in it.
-  A task's episodes never overlap.
-- Each tick of an activation's turn in which a less urgent task ran is in an episode, and counts
-  toward its loss, unless the task was behind a circle of waits.
+- An episode lies in one activation's turn, with no tick in a gap and none that the task ran or
+  slept in. It starts and ends with less urgent work, and its loss is at most the ticks that went to
+  such work in it. Behind a sleeping holder, a tick goes to it if that holder is less urgent, and
+  otherwise if a less urgent task ran. A task's episodes never overlap.
+- Each tick of an activation's turn that went to less urgent work is in an episode, and counts
+  toward its loss, unless the task was asleep or behind a circle of waits.
 - No activation has a longer response than the one that's picked for the `worst` column, or is left
   out of the worst cases for a quicker one. Episodes are ranked by the ticks lost.
 
@@ -123,6 +133,7 @@ The proofs stop at those values. The rest is only tested:
 - Which other lines are refused, and the line number that's given.
 - That one delay isn't split into several episodes, and that a deadlock's ticks are left out of a
   loss.
+- The table of sleeps with a lock held.
 - The order of ties, `unseen`, and the split between the CSV's columns.
 - Turning the values into the printed report.
 
@@ -141,5 +152,8 @@ however odd, to look for that.
 A trace of 10 million events from 30 busy tasks that contend for 200 locks took about 17 seconds and
 360 MB. The replay's memory is in proportion to the trace. The time is roughly the events times the
 tasks that wait through them, and more where hundreds of locks are in one chain or held by one task.
+Each sleep is added up once for every lock that's held in it, so a task that leaks a lock and then
+sleeps, 20,000 times over, takes a second, and four times as long for twice as many. Their table
+takes about 500 bytes of memory for each row.
 Each case that's explained is read through separately, so to see all the activations of a task that
 has fallen thousands behind, use `--list` and not a huge `--worst`.
