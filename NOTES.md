@@ -3,12 +3,15 @@
 ## Open questions
 These were decided here. The owner may want them otherwise.
 
-- **Does a sleep count if the trace stops between its `state sleeps` and the `resume`?** Taken as
-  yes, as an activation does after `state open`, so that the hazard isn't hidden. With a lock held,
-  it's a sleep of `0+` ticks from that line's tick.
-- **What do other sleepers show while one sleeper still has the processor?** Taken as asleep: only
-  the sleep of the task that has the processor is set aside. Otherwise another task's own sleep
-  could be lost to less urgent work, against rule 9.
+- **What does `--check` say of a task with no recorded miss, if a gap touched or hid one of its
+  activations?** The ticket has it pass, with a line that says that they all met the deadline. That
+  would break rules 3 and 4, and could pass a build whose miss fell in the gap. So it gets a fourth
+  form, `pitch: UNKNOWN, 2 met the deadline of 40, 1 unknown, 3 unseen, worst 12 (#1)`, and the
+  command exits with 4, since 0 says that the deadlines were met. Should it have its own exit code?
+- **Should a gap stop a pass even if the trace shows no activation that it touched or hid?** Taken as
+  no, so that a recording that joins a running system can pass. But then a gap before a task's first
+  recorded activation, or after its last, may hide a miss. So may one that hides the release of an
+  activation that's still open at the end, which isn't counted unless it was seen to be late.
 
 ## Rules that must always hold
 1. Every tick belongs to exactly one task, interrupt, idle period or trace gap.
@@ -22,6 +25,8 @@ These were decided here. The owner may want them otherwise.
 7. A trace that contradicts itself is refused, with its line number, and nothing is reported.
 8. A tick is put down to a sleep only if the trace shows that task asleep at that tick.
 9. A task's own sleep is never counted as lost to less urgent work.
+10. A missed deadline in a checked task always fails the check.
+11. Only `--check` exits with 4. Without it, a missed deadline doesn't change the exit code.
 
 ## Other rules
 - The tick of an event belongs to whoever has the processor after that tick's last event. So a
@@ -44,7 +49,7 @@ These were decided here. The owner may want them otherwise.
   `resume` may name it. After a gap, a task may have one `state sleeps`, and if it has both that and
   `state waits`, the later line is refused.
 - Ticks in which a sleeper still has the processor are explained as if it were awake, in its own
-  cases and in others'.
+  cases and in others'. Other sleepers still show as asleep in them.
 - Urgency goes by the task file, and not by an inherited priority. Interrupts, and tasks of equal
   priority, are never less urgent work.
 - Unless a chain ends at a sleeping holder, a tick's loss goes by who ran, and not by who held the
@@ -53,10 +58,14 @@ These were decided here. The owner may want them otherwise.
 - An episode belongs to the task's oldest open activation. It also ends when that activation does,
   or at a tick in a gap or of the task's own sleep.
 - A sleep lasts from its `sleep` or `resume` to its `wake`, the next `gap` or the trace's end. With a
-  lock held, it counts in a row for each lock, even if it has no ticks.
+  lock held, it counts in a row for each lock, even if it has no ticks. If the trace stops between its
+  `state sleeps` and the `resume`, it's a sleep of `0+` ticks from that line's tick.
 - Those rows go by most ticks, and then by task, lock and what was slept on, in ASCII order. Of
   equally long sleeps, the earliest is a row's longest.
 - Worst cases are ranked by the response that was seen, even a lower bound, and episodes by the
   ticks lost. Of equal ones, the earliest comes first.
 - Activations lost before a task's first recorded one, or after its last, aren't counted as unseen.
+- `--check` counts an activation that was lost in a gap, even a gap that lasts to the trace's end,
+  since it isn't known to be still open. A FAIL line's total includes the unknown activations that
+  are counted, but not the unseen ones.
 - Ticks, priorities, deadlines and activation numbers are from 0 to 2^63 - 1, and don't wrap around.
