@@ -28,6 +28,23 @@ To see more cases, one activation's timeline, or every activation as CSV:
 It exits with 0 after any report, even one with missed deadlines, with 1 for a bad line in either
 file, with 2 for a bad option or a file that can't be read, and with 3 if output was lost.
 
+## A pass or fail for a script
+`--check` prints a line for each task in place of the report, most urgent first:
+
+    pitch: FAIL, 2 of 3 missed the deadline of 40, worst 60 (#2)
+    yaw: UNKNOWN, 2 met the deadline of 50, 1 unknown, 3 unseen, worst 12 (#1)
+    nav: PASS, 4 of 4 met the deadline of 120, worst 100 (#1)
+    logger: no activations to check
+
+A task fails if any of its activations missed the deadline. If none is known to have, but a trace gap
+touched or hid one, the task is UNKNOWN. An activation that's still open when the trace ends isn't
+counted, unless it's already late. `worst` is the longest response of those counted, and the earliest
+of equal ones.
+
+It exits with 4 if any line says FAIL or UNKNOWN, and otherwise with 0. Exit codes 1, 2 and 3 come
+before 4. With `--task`, only that task is printed and checked. `--worst` and `--episodes` have no
+effect, and `--list` or `--activation` is a bad option.
+
 ## The input
 In both files, `#` starts a comment. Names are made of ASCII letters, digits and `_-./`. The task
 file has a line for each task. A higher priority is more urgent, and a deadline counts from the

@@ -3,6 +3,7 @@ import cli
 import io
 import system
 import ./cases
+import ./checks
 import ./listing
 import ./replay { Recording, Replay }
 import ./report
@@ -18,8 +19,11 @@ data Options {
   task: Text?,            // report on this task alone
   activation: Tick?,      // explain only activation N of --task, with its timeline
   list: Bool,             // print every activation as CSV, in place of the report
+  check: Bool,            // print a pass or fail for each task, and exit with 4 unless all pass
 }
-  where activation is none or task is not none, "--activation needs --task",
+  where not check or not list, "--check and --list can't be used together",
+    not check or activation is none, "--check and --activation can't be used together",
+    activation is none or task is not none, "--activation needs --task",
     activation is none or not list, "--activation and --list can't be used together"
 
 Options is cli.Cli { tasks as "TASKS", trace as "TRACE", task as "--task NAME" }
@@ -30,6 +34,7 @@ data Stop { exit_code: u8, message: Text }
 const bad_input: u8 = 1
 const bad_request: u8 = 2
 const lost_output: u8 = 3
+const check_not_passed: u8 = 4
 
 // Nothing is reported until the whole trace has been read, or once any of its lines is refused.
 claim before io.with_stdout(_) { read_trace returned _ and Replay.add_line never failed }
@@ -88,7 +93,8 @@ fn explain_one(recording: Recording, task: TaskId, number: Int) -> Text {
   "{cases.explain(recording, task, activation)}\n{cases.timeline(recording, task, activation)}"
 }
 
-fn run(options: Options) {
+// Returns the exit code.
+fn run(options: Options) -> u8 {
   set = read_tasks(options.tasks)
   tasks = choose_tasks(set, options.task)
   recording = read_trace(options.trace, set)
@@ -97,6 +103,8 @@ fn run(options: Options) {
       print(explain_one(recording, tasks[0], number))
     } else if options.list {
       listing.write(recording, tasks, print)
+    } else if options.check {
+      checks.write(recording, tasks, print)
     } else {
       contents = report.Contents {
         tasks,
@@ -109,13 +117,13 @@ fn run(options: Options) {
   }) catch io.Error(error) {
     fail Stop { exit_code: lost_output, message: "the output is incomplete: {error}" }
   }
+
+  if options.check and not checks.all_pass(recording, tasks) { check_not_passed } else { 0 }
 }
 
 fn main() -> u8 {
   options = cli.read<Options>("whylate") catch e { return cli.report(e) }
   run(options) catch stop {
-    return io.report(stop.exit_code, "whylate: {system.unquoted_line(stop.message)}")
+    io.report(stop.exit_code, "whylate: {system.unquoted_line(stop.message)}")
   }
-
-  0
 }

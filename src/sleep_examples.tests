@@ -9,7 +9,7 @@ const three_tasks = """
   logger priority 1 deadline 400
   """
 
-fn run_on(tasks: Str, trace: Str, options: Str = "") -> CommandResult {
+pub fn run_on(tasks: Str, trace: Str, options: Str = "") -> CommandResult {
   var outcome = CommandResult {}
   scenarios.run(command.main, autostart: false, () => {
     write_file("tasks.txt", tasks)
@@ -20,7 +20,7 @@ fn run_on(tasks: Str, trace: Str, options: Str = "") -> CommandResult {
   outcome
 }
 
-fn printed(stdout: Str) -> CommandResult { CommandResult { stdout } }
+pub fn printed(stdout: Str) -> CommandResult { CommandResult { stdout } }
 
 test "a task's own sleep isn't blamed on what ran meanwhile" with scenarios {
   trace = """

@@ -25,3 +25,8 @@ grep -qxF 'whylate: damaged:27: table is held by logger' err
 
 expect_exit 2 tasks.txt missing
 if [ -w /dev/full ]; then expect_exit 3 tasks.txt trace.txt > /dev/full; fi
+
+# The example has a missed deadline, but lost output comes before that.
+expect_exit 4 tasks.txt trace.txt --check > out
+grep -q '^pitch: FAIL, ' out
+if [ -w /dev/full ]; then expect_exit 3 tasks.txt trace.txt --check > /dev/full; fi

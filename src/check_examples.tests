@@ -1,0 +1,149 @@
+// The owner's examples of --check, and its other exit codes, run through the real main.
+import server/scenarios { CommandResult }
+import ./sleep_examples { printed, run_on }
+
+const tasks = """
+  logger priority 1 deadline 400
+  pitch priority 30 deadline 40
+  nav priority 20 deadline 120
+  """
+
+const late_pitch = """
+  0 release pitch 1
+  0 release nav 1
+  0 switch pitch
+  12 finish pitch 1
+  12 switch nav
+  20 lock nav bus
+  45 sleep nav dma
+  45 switch idle
+  50 release pitch 2
+  50 switch pitch
+  54 wait pitch bus
+  54 switch idle
+  95 wake nav
+  95 switch nav
+  100 release pitch 3
+  100 unlock nav bus
+  100 finish nav 1
+  100 lock pitch bus
+  100 switch pitch
+  105 unlock pitch bus
+  110 finish pitch 2
+  141 finish pitch 3
+  141 switch idle
+  150 end
+  """
+
+// The deadline of pitch #2 is at 90.
+const left_open = """
+  0 release pitch 1
+  0 switch pitch
+  12 finish pitch 1
+  12 switch idle
+  45 release nav 1
+  45 switch nav
+  50 release pitch 2
+  50 switch pitch
+  """
+
+fn not_passed(stdout: Str) -> CommandResult { CommandResult { exit_code: 4, stdout } }
+
+test "--check prints a line for each task, and exits with 4 if one missed" with scenarios {
+  expect run_on(tasks, late_pitch, "--check") == not_passed("""
+    pitch: FAIL, 2 of 3 missed the deadline of 40, worst 60 (#2)
+    nav: PASS, 1 of 1 met the deadline of 120, worst 100 (#1)
+    logger: no activations to check
+
+    """)
+}
+
+test "--check exits with 0 if all met, and ignores --worst and --episodes" with scenarios {
+  equals = "yaw priority 5 deadline 20\nroll priority 5 deadline 30\n"
+  trace = """
+    0 release yaw 7
+    0 release roll 1
+    0 switch yaw
+    10 finish yaw 7
+    10 switch roll
+    25 finish roll 1
+    25 switch idle
+    50 release yaw 8
+    50 switch yaw
+    55 enter radio
+    60 exit radio
+    70 finish yaw 8
+    70 switch idle
+    100 release yaw 9
+    100 switch yaw
+    120 finish yaw 9
+    120 switch idle
+    """
+
+  expect run_on(equals, trace, "--check --worst 0 --episodes 5") == printed("""
+    yaw: PASS, 3 of 3 met the deadline of 20, worst 20 (#8)
+    roll: PASS, 1 of 1 met the deadline of 30, worst 25 (#1)
+
+    """)
+}
+
+test "--check leaves out what's open at the end and not yet late" with scenarios {
+  expect run_on(tasks, "{left_open}\n90 end\n", "--check") == printed("""
+    pitch: PASS, 1 of 1 met the deadline of 40, worst 12 (#1)
+    nav: no activations to check
+    logger: no activations to check
+
+    """)
+}
+
+test "--check fails what's open at the end and already late" with scenarios {
+  expect run_on(tasks, "{left_open}\n91 end\n", "--check") == not_passed("""
+    pitch: FAIL, 1 of 2 missed the deadline of 40, worst 41+ (#2)
+    nav: no activations to check
+    logger: no activations to check
+
+    """)
+}
+
+test "with --task, only that task is printed and decides the exit code" with scenarios {
+  expect run_on(tasks, late_pitch, "--check --task nav")
+    == printed("nav: PASS, 1 of 1 met the deadline of 120, worst 100 (#1)\n")
+  expect run_on(tasks, late_pitch, "--check --task pitch")
+    == not_passed("pitch: FAIL, 2 of 3 missed the deadline of 40, worst 60 (#2)\n")
+}
+
+test "--check can't be used with --list or --activation" with scenarios {
+  other = each("--list", "--activation 1", "--task pitch --activation 1")
+  outcome = run_on(tasks, late_pitch, "--check {other}")
+  expect outcome.exit_code == 2 and outcome.stdout == ""
+  expect outcome.stderr.contains("--check and --")
+}
+
+test "a bad line comes before a missed deadline" with scenarios {
+  trace = "0 release pitch 1\n0 switch pitch\n60 finish pitch 1\n61 finish pitch 2\n"
+  expect run_on(tasks, trace, "--check") == CommandResult {
+    exit_code: 1,
+    stderr: "whylate: trace.txt:4: pitch has no open activation\n",
+  }
+}
+
+test "without --check, a missed deadline still exits with 0" with scenarios {
+  expect run_on(tasks, "{left_open}\n91 end\n", "--list --task pitch") == printed("""
+    task,activation,verdict,release,end,response,whole,running,earlier_activation,preempted,interrupted,blocked,passed_over,idle,gap,asleep
+    pitch,1,met,0,12,12,true,12,0,0,0,0,0,0,0,0
+    pitch,2,missed,50,91,41,false,41,0,0,0,0,0,0,0,0
+
+    """)
+}
+
+test "--check exits with 4 if a gap may hide a miss in a checked task" with scenarios {
+  trace = "{left_open}\n55 gap\n100 state open nav 1\n100 resume nav\n"
+  expect run_on(tasks, trace, "--check") == not_passed("""
+    pitch: UNKNOWN, 1 met the deadline of 40, 1 unknown, 0 unseen, worst 12 (#1)
+    nav: no activations to check
+    logger: no activations to check
+
+    """)
+
+  expect run_on(tasks, trace, "--check --task nav") == printed("nav: no activations to check\n")
+}
