@@ -58,11 +58,11 @@ fn expected_time(bench: Bench) -> List<Text> {
   })
 }
 
-fn response(seen: Seen) -> Text {
+pub fn response(seen: Seen) -> Text {
   "{seen.accounts.size}{if seen.is_whole() { "" } else { "+" }}"
 }
 
-fn slowest(jobs: [Seen], count: Int) -> List<Int> {
+pub fn slowest(jobs: [Seen], count: Int) -> List<Int> {
   largest_first(jobs.map(seen => seen.accounts.size), count)
 }
 

@@ -1,0 +1,79 @@
+// Compares --check with the tick-by-tick model, and with what really happened in the gaps.
+import ./bench { Bench, deadlines, run_bench, task_names }
+import ./checks
+import ./helpers { recorded }
+import ./model { expected_unseen, expected_verdict, seen_jobs }
+import ./report_model { response, slowest }
+import ./task_set { TaskId }
+
+// Nearly every long run has a miss, so most of these are short.
+const lengths = [15, 30, 60, 180]
+
+fn expected_summary(bench: Bench, task: Int) -> Text {
+  deadline = deadlines[task]
+  jobs = seen_jobs(bench, task)
+  counted = jobs.filter(seen => {
+    is_open_at_end = seen.job.finish is none and bench.now.is_recording
+    not is_open_at_end or seen.accounts.size > deadline
+  })
+
+  at = slowest(counted, 1).first() else return "no activations to check"
+  worst = "worst {response(counted[at])} (#{counted[at].job.number})"
+  missed = counted.count(seen => expected_verdict(bench, seen) == "missed")
+  if missed > 0 {
+    return "FAIL, {missed} of {counted.size} missed the deadline of {deadline}, {worst}"
+  }
+
+  met = counted.count(seen => expected_verdict(bench, seen) == "met")
+  unseen = expected_unseen(bench, task, jobs)
+  if met == counted.size + unseen {
+    return "PASS, {met} of {met} met the deadline of {deadline}, {worst}"
+  }
+
+  "UNKNOWN, {met} met the deadline of {deadline}, {counted.size - met} unknown, {unseen} unseen, {worst}"
+}
+
+test "each line of the check, and whether the run passes, match the model" (seed: u64) {
+  for length in lengths {
+    bench = run_bench(seed, length)
+    recording = recorded(bench.lines.join(";"))
+    tasks = recording.set.most_urgent_first()
+    var output = List<u8>(), expected = ""
+    checks.write(recording, tasks, bytes => output.extend(bytes))
+    for task, name in task_names { expected.add("{name}: {expected_summary(bench, task)}\n") }
+    expect output.utf8_lossy() == expected
+    expect checks.all_pass(recording, tasks)
+      == not (expected.contains("FAIL") or expected.contains("UNKNOWN"))
+  }
+}
+
+test "a task that passes really missed nothing, from its first known job to its last" (seed: u64) {
+  for length in lengths {
+    bench = run_bench(seed, length)
+    recording = recorded(bench.lines.join(";"))
+    for job in bench.jobs {
+      if (job.finish else length) - job.release <= deadlines[job.task] { continue }
+
+      // These are the misses that NOTES.md says a gap may still hide.
+      known = seen_jobs(bench, job.task).map(seen => seen.job.number)
+      if known.all(each => each < job.number) or known.all(each => each > job.number) { continue }
+      if not job.saw_release and job.finish is none and bench.now.is_recording { continue }
+
+      expect not checks.all_pass(recording, [TaskId(job.task)])
+    }
+  }
+}
+
+test "the bench reaches every form of the check's line" {
+  var summaries = List<Text>()
+  for seed in 0..20 {
+    for length in lengths {
+      bench = run_bench(u64(seed), length)
+      for task in 0..4 { summaries.push(expected_summary(bench, task)) }
+    }
+  }
+
+  for part in ["PASS", "FAIL", "UNKNOWN", "no activations", "+ (#"] {
+    expect summaries.any(each => each.contains(part))
+  }
+}
