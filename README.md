@@ -39,7 +39,8 @@ file, with 2 for a bad option or a file that can't be read, and with 3 if output
 A task fails if any of its activations missed the deadline. If none is known to have, but a trace gap
 touched or hid one, the task is UNKNOWN. An activation that's still open when the trace ends isn't
 counted, unless it's already late. `worst` is the longest response of those counted, and the earliest
-of equal ones.
+of equal ones. A gap before a task's first recorded activation, or after its last, doesn't stop it
+from passing, since the trace doesn't show that the task lost one there.
 
 It exits with 4 if any line says FAIL or UNKNOWN, and otherwise with 0. Exit codes 1, 2 and 3 come
 before 4. With `--task`, only that task is printed and checked. `--worst` and `--episodes` have no
@@ -141,6 +142,12 @@ These are proved for any record:
   toward its loss, unless the task was asleep or behind a circle of waits.
 - No activation has a longer response than the one that's picked for the `worst` column, or is left
   out of the worst cases for a quicker one. Episodes are ranked by the ticks lost.
+- With `--check`, a task fails exactly when one of its activations was seen open past its deadline.
+  The run passes exactly when no checked task has unseen activations, and each of their activations
+  met its deadline or was still open with time left. So none that's counted touches a gap. A task's
+  `worst` is a counted activation, and no counted one took longer.
+- Once its output is written, `--check` gives exit code 0 for a run that passes, and 4 for any other.
+  Without `--check`, it's 0.
 
 The proofs stop at those values. The rest is only tested:
 
@@ -151,13 +158,14 @@ The proofs stop at those values. The rest is only tested:
 - That one delay isn't split into several episodes, and that a deadlock's ticks are left out of a
   loss.
 - The table of sleeps with a lock held.
+- Which tasks `--check` is given, the counts in its lines, and that `main` hands on the exit code.
 - The order of ties, `unseen`, and the split between the CSV's columns.
 - Turning the values into the printed report.
 
-Besides examples, the tests compare the whole report, every timeline and the CSV with a tick-by-tick
-model on random traces, and check each verdict against what really happened in the gaps. They also
-compare which lines are refused with a plain referee, on random lines, and on every short trace of
-one task's releases, finishes and gaps.
+Besides examples, the tests compare the whole report, every timeline, the CSV and `--check` with a
+tick-by-tick model on random traces, and check each verdict and each pass against what really
+happened in the gaps. They also compare which lines are refused with a plain referee, on random
+lines, and on every short trace of one task's releases, finishes and gaps.
 
 Replaying a line, explaining an activation, adding up its CSV row and finding a task's episodes are
 proved never to loop for ever, even in a deadlock. It isn't proved that the program never panics. A

@@ -14,21 +14,61 @@ type Outcome =
 // What one task's counted activations come to.
 data Check { met: Size, missed: Size, unknown: Size, unseen: Int, worst: Activation? }
 
+spec fn is_late(recording: Recording, task: TaskId, activation: Activation) -> Bool {
+  activation.end - activation.release > recording.set.tasks[task].deadline
+}
+
 // A run stops at an arbitrary moment, so what's still open then counts only if it's already late.
 fn is_counted(recording: Recording, task: TaskId, activation: Activation) -> Bool {
   activation.ending != :cut_off or recording.verdict(task, activation) == :missed
 }
 
 fn check(recording: Recording, task: TaskId) -> Check {
+  spec closed = recording.ledgers[task].closed
+
+  // A task fails exactly when one of its activations was seen open past its deadline.
+  claim (result.outcome() == :failed) == any each in closed { is_late(recording, task, each) }
+
+  // It's unknown only on account of an activation that's over, and that the trace doesn't settle.
+  claim if result.outcome() == :unknown {
+    recording.ledgers[task].unseen_count() > 0 or any each in closed {
+      each.ending != :cut_off and recording.verdict(task, each) == :unknown
+    }
+  }
+
+  // It has nothing to check only if every activation was still open at the end.
+  claim if result.outcome() == :nothing_to_check {
+    every each in closed { each.ending == :cut_off }
+  }
+
+  // The worst is a counted activation, and no counted one took longer.
+  claim if result.worst is some(worst) {
+    closed.has(worst) and (worst.ending != :cut_off or is_late(recording, task, worst))
+  }
+
+  claim every each in closed {
+    if each.ending != :cut_off or is_late(recording, task, each) {
+      result.worst is some(worst) and each.end - each.release <= worst.end - worst.release
+    }
+  }
+
   ledger = recording.ledgers[task]
   counted = ledger.closed.filter(each => is_counted(recording, task, each))
-  Check {
-    met: counted.count(each => recording.verdict(task, each) == :met),
-    missed: counted.count(each => recording.verdict(task, each) == :missed),
-    unknown: counted.count(each => recording.verdict(task, each) == :unknown),
-    unseen: ledger.unseen_count(),
-    worst: cases.slowest(counted),
+  var met = 0, missed = 0, unknown = 0
+  for at, activation in counted {
+    invariant (missed > 0) == any each in counted[..at] { is_late(recording, task, each) }
+    invariant (unknown > 0)
+      == any each in counted[..at] { recording.verdict(task, each) == :unknown }
+    invariant met >= 0 and missed >= 0 and unknown >= 0 and met + missed + unknown == at
+
+    match recording.verdict(task, activation) {
+      :met => met += 1
+      :missed => missed += 1
+      :unknown => unknown += 1
+    }
   }
+
+  Check { met, missed, unknown, unseen: ledger.unseen_count(), worst: cases.slowest(counted) }
 }
 
 fn Check.outcome(self) -> Outcome {
@@ -39,7 +79,35 @@ fn Check.outcome(self) -> Outcome {
 
 // Whether the run is known to have met the deadlines of `tasks`.
 pub fn all_pass(recording: Recording, tasks: [TaskId]) -> Bool {
-  tasks.all(task => check(recording, task).outcome() is :passed | :nothing_to_check)
+  require every task in tasks {
+    Int(task) < recording.set.tasks.size and Int(task) < recording.ledgers.items.size
+  }
+
+  // It passes exactly when nothing is unseen, and each activation met its deadline or was still
+  // open with time left.
+  claim result == every task in tasks {
+    recording.ledgers[task].unseen_count() <= 0 and every each in recording.ledgers[task].closed {
+      recording.verdict(task, each) == :met
+        or (each.ending == :cut_off and not is_late(recording, task, each))
+    }
+  }
+
+  // A build is never called good with a late activation, or on the word of one that touches a gap.
+  claim if result {
+    every task in tasks {
+      every each in recording.ledgers[task].closed {
+        not is_late(recording, task, each)
+          and (each.ending == :cut_off
+            or every gap in recording.gaps.all { gap.end < each.release or each.end < gap.start })
+      }
+    }
+  }
+
+  for task in tasks {
+    if check(recording, task).outcome() is :failed | :unknown { return false }
+  }
+
+  true
 }
 
 pub fn write<E>(recording: Recording, tasks: [TaskId], print: fn([u8]) fails E) {

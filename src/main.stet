@@ -95,6 +95,16 @@ fn explain_one(recording: Recording, task: TaskId, number: Int) -> Text {
 
 // Returns the exit code.
 fn run(options: Options) -> u8 {
+  // Only --check can change the exit code of a finished run, and it gives 0 only for a pass.
+  claim if succeeds {
+    if options.check {
+      (result == 0 and checks.all_pass returned true)
+        or (result == 4 and checks.all_pass returned false)
+    } else {
+      result == 0
+    }
+  }
+
   set = read_tasks(options.tasks)
   tasks = choose_tasks(set, options.task)
   recording = read_trace(options.trace, set)
