@@ -19,6 +19,10 @@ grep -qxF '  response 600010 = 10 running + 600000 waiting' out
 "$PROGRAM" tasks backlog --list > out
 awk -F, 'NR > 1 && $6 != $8 + $9 + $10 + $11 + $12 + $13 + $14 + $15 + $16 { exit 1 }' out
 [ "$(tail -n 1 out)" = loop,300000,missed,2999990,3600000,600010,true,10,499998,0,100002,0,0,0,0,0 ]
+code=0
+"$PROGRAM" tasks backlog --check --task loop > out || code=$?
+[ "$code" = 4 ]
+[ "$(cat out)" = 'loop: FAIL, 300000 of 300000 missed the deadline of 10, worst 600010 (#300000)' ]
 
 # Every period has an episode and a gap.
 awk 'BEGIN {
@@ -36,6 +40,8 @@ awk 'BEGIN {
 "$PROGRAM" tasks gaps > out
 grep -qE '^  loop +2 +10 +100000 +0 +0 +0 +5$' out
 grep -qE '^  loop +100000 +300000 +3$' out
+"$PROGRAM" tasks gaps --check > out
+grep -qxF 'loop: PASS, 100000 of 100000 met the deadline of 10, worst 5 (#1)' out
 
 # Each of 200 tasks waits for the one before it.
 awk 'BEGIN { for (n = 0; n < 200; n++) print "t" n, "priority", n, "deadline 10" }' > tasks
