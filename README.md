@@ -103,64 +103,87 @@ no warning.
 
 ## What's proved and what's tested
 The program first replays the trace into a record of activations, gaps, who was asleep, and who
-had the processor and each lock. These are proved of the replay, for each line that it's given:
+had the processor and each lock. It then works out its answers from that record. Only part of the
+replay is proved, so wherever a rule below says that a task ran, waited for a lock or held one, it
+means that the record says so.
+
+Proved of the replay, for the lines that it accepts:
 
 - The record's gaps are exactly the trace's `gap` lines. Each lasts until its `resume` or the end of
   the trace, and its ticks, and no others, belong to a gap.
 - An activation that touches a gap is never judged to have met its deadline. Nor is one, unless the
-  trace has its own `release` and `finish` lines, within the deadline. Parsing those two kinds of
-  line is only tested.
-- After a task's release, its next release has to have the next number. Only the code for the end
-  of a gap can excuse a skip. That this code runs for no other line is only tested.
+  trace has its own `release` and `finish` lines, within the deadline.
+- A task's releases are numbered one after another, unless a skip has been excused. That only a gap
+  excuses one is partly proved, and otherwise tested.
 - A task is asleep from its `sleep` or `state sleeps` line, on what that line names, until its
-  `wake`, a `gap` or the end, and at no other tick. Parsing the lines about sleeps is only tested.
+  `wake`, a `gap` or the end, and at no other tick.
 - Nothing is reported until the trace has been read, or once a line of it has been refused.
 
-These are proved for any record:
+Proved of ticks and verdicts:
 
 - Every tick has exactly one owner: a task, an interrupt, idle or a gap. Each owner's total is the
   number of ticks that it had, and the totals add up to the record's length.
 - An activation's running and waiting ticks add up to its response time, in a case's table and in
-  the CSV. Its turn starts at its release, or when the one before it ends if that's later, and no
-  tick is in two of a task's turns. In a case, its running ticks are exactly those that its task had
-  in its turn, and the task's ticks before that are exactly those "behind its own earlier
-  activation".
+  the CSV.
+- An activation's **turn** starts at its release, or when the one before it ends if that's later. A
+  task's turns never overlap. In a case, "running" is exactly the ticks that the task had in that
+  turn, and "behind its own earlier activation" is exactly those that it had while it was queued.
 - The verdicts are exactly as described above, going by where the record ends each activation.
-- The cause that's found for a run of ticks is true at each of them. In a chain, each task was
-  waiting for the named lock, and the next task held it. No chain is cut short, and one that's
-  called a deadlock is a circle. Nobody is blamed for a tick in a gap.
+- No activation has a longer response than the one that's picked for the `worst` column, or is left
+  out of the worst cases for a quicker one.
+
+Proved of causes:
+
+- The cause that's given for a tick was true at that tick. Nobody is blamed for a tick in a gap.
+- In a chain, each task was waiting for the named lock, and the next task held it.
+- A chain is followed until it reaches a holder that no lock stops, or one that has the processor,
+  or comes round in a circle. Only a circle is called a deadlock. A holder that spins on another
+  lock has the processor, so the chain stops there, and a deadlock through it isn't shown.
 - A tick is put down to a sleep only if that task was asleep then, on the thing that's named, and
-  didn't have the processor. Outside a gap, a task's own such ticks are all put down to its sleep,
-  and a chain that ends at such a holder says so.
+  didn't have the processor. Outside a gap, every such tick shows as that sleep, both in the task's
+  own cases and in a chain that ends at it.
 - No row of a case's or an episode's table has more ticks than its cause was true for. A timeline
   has each of the activation's ticks once, in order, and each row is true of all of its ticks.
+
+Proved of episodes. Here a tick goes to less urgent work if a less urgent task ran in it, except
+that behind a sleeping holder, only that holder's urgency counts.
+
 - An episode lies in one activation's turn, with no tick in a gap and none that the task ran or
-  slept in. It starts and ends with less urgent work, and its loss is at most the ticks that went to
-  such work in it. Behind a sleeping holder, a tick goes to it if that holder is less urgent, and
-  otherwise if a less urgent task ran. A task's episodes never overlap.
-- Each tick of an activation's turn that went to less urgent work is in an episode, and counts
-  toward its loss, unless the task was asleep or behind a circle of waits.
-- No activation has a longer response than the one that's picked for the `worst` column, or is left
-  out of the worst cases for a quicker one. Episodes are ranked by the ticks lost.
-- With `--check`, a task fails exactly when one of its activations was seen open past its deadline.
-  The run passes exactly when no checked task has unseen activations, and each of their activations
-  met its deadline or was still open with time left. So none that's counted touches a gap. A task's
-  `worst` is a counted activation, and no counted one took longer.
-- Once its output is written, `--check` gives exit code 0 for a run that passes, and 4 for any other.
-  Without `--check`, it's 0.
+  slept in. A task's episodes never overlap.
+- An episode starts and ends with less urgent work, and its loss is at most the ticks that went to
+  such work in it.
+- Each tick of a turn that went to less urgent work is in an episode, and counts toward its loss,
+  unless the task was asleep or behind a deadlock.
+- Episodes are ranked by the ticks lost.
 
-The proofs stop at those values. The rest is only tested:
+Proved of `--check`:
 
-- Reading the files, and replaying switches, interrupts and locks. So "held it", above, means that
-  the record says so.
+- A task fails exactly when one of its activations was seen open past its deadline.
+- The run passes exactly when no checked task has unseen activations, and each of their recorded
+  activations met its deadline or wasn't yet seen to be late when the trace ended. So none that's
+  counted touches a gap.
+- A task's `worst` is a counted activation, and no counted one took longer.
+- Once the output is written, the exit code is 0 for a run that passes, and 4 for any other. Without
+  `--check`, it's 0.
+
+A pass doesn't prove that no deadline was missed on the bench. A miss can hide in a gap before a
+task's first recorded activation or after its last, or in one that hides the release of an
+activation that's still open at the end. A trace with no activations at all passes.
+
+The rest is only tested:
+
+- Reading the files and parsing their lines, apart from telling `gap`, `resume` and `end` from the
+  others.
+- Replaying switches, interrupts and locks.
 - That no activation is dropped, and where one ends if its finish wasn't recorded.
 - Which other lines are refused, and the line number that's given.
-- That one delay isn't split into several episodes, and that a deadlock's ticks are left out of a
-  loss.
+- That one delay isn't split into several episodes, and that ticks which are shown as a deadlock are
+  left out of a loss.
 - The table of sleeps with a lock held.
-- Which tasks `--check` is given, the counts in its lines, and that `main` hands on the exit code.
-- The order of ties, `unseen`, and the split between the CSV's columns.
-- Turning the values into the printed report.
+- Which tasks `--check` looks at, the counts in its lines, and that the command exits with the code
+  that was worked out.
+- The order of ties, the count of `unseen`, and the split between the CSV's columns.
+- Turning the answers into text: the report, the CSV and the lines of `--check`.
 
 Besides examples, the tests compare the whole report, every timeline, the CSV and `--check` with a
 tick-by-tick model on random traces, and check each verdict and each pass against what really
