@@ -59,3 +59,47 @@ Each of these was seen, and may be as intended. The first three can pass a bad b
    lock on each of 20,000 ticks and unlocks none, every row names them all. That 420 KB trace gave a
    4 GB report, in 15 s and 6.7 GB of memory, four times as much as for 10,000. README.md warns of
    the time, but not of the memory or the size. `--list` and `--check` took 13 MB.
+
+## 2027-01-09, second review, of commit 4e196bf
+One new bug, which is narrow and doesn't pass a bad build. The code hasn't changed since the review
+above, so its bugs and questions are still open. The task file and `;` are as they are there.
+
+### What was tried
+- The text that the first review's model left out. On 8,000 random traces, all 133,000 case tables,
+  all 42,000 episodes with their tables, and a timeline from each trace agreed with a new
+  tick-by-tick model. It also ends a chain at whoever has the processor. The traces had tasks and
+  locks called `gap`, `end` or `--check`, tied priorities, shuffled `state` lines, and numbers up to
+  2^63 - 1.
+- Those traces cut at the end of a line, which never made up a miss or lengthened a response, and
+  24,000 copies with a line dropped, doubled or put in the wrong place, none of which panicked.
+- A writer, a named pipe and a reader that each stalled for five minutes, and non-blocking pipes:
+  nothing was lost. A reset connection, a terminal that hung up, and being killed while reading
+  never gave exit code 0.
+- A deadlock with 2 million activations behind it, 500,000 different causes in one case, 300,000
+  episodes, 100,000 tasks, and 200,000 locks held at once: each report took under 2 s.
+
+### Bugs
+1. **A trace that's cut short inside a number can report a miss that the run doesn't show.**
+   - Input, with no final line break: `0 release high 1; 0 switch high; 2 gap; 111 state open high 1`.
+     The recorder died while writing `111 state open high 12`, which says that #1 was over by then.
+   - Right answer: `high #1` is unknown, as the program says both with that whole line and without
+     it. README.md has a trace cut short "reported as far as it goes", and rule 4 in NOTES.md says
+     that "missed" needs the activation to be seen unfinished past its deadline.
+   - What it did: `high #1: missed its deadline of 10, by at least 101`, with no warning, and under
+     `--check`, `high: FAIL, 1 of 1` in place of UNKNOWN. The exit code is 4 either way.
+   - It's rare, since the digits that are left must be the number of an activation that was open
+     before the gap. It has the same setting as the first review's bug 1, but this line isn't refused.
+     Only its missing line break tells it from a whole one, and a trace written by hand may lack that.
+
+### For the owner to decide
+Each of these was seen, and may be as intended.
+
+1. **Should a `#` inside a word start a comment?** A name such as `uart#1` isn't refused, as other
+   bad names are, but is silently read as `uart`. So a sleep of 5 ticks on `dma#1` with `uart#1`
+   held, and one of 3 on `dma#2` with `uart#2`, become the one row `low uart dma 2 8 5 0`.
+2. **Should a lone carriage return be refused?** If lines end in CR alone, as a serial console's may,
+   a comment on the first event hides all the rest. `0 release high 1 # boot`, `0 switch high` and
+   `20 finish high 1`, joined that way, give `high: no activations to check` and exit code 0, though
+   `high` missed its deadline.
+3. **Should README.md warn of a long timeline's memory?** `--activation` on a task that was starved
+   through 10 million events took 2.9 GB, for 480 MB of output. The report on that trace took 155 MB.
