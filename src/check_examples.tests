@@ -47,7 +47,7 @@ const left_open = """
   50 switch pitch
   """
 
-fn not_passed(stdout: Str) -> CommandResult { CommandResult { exit_code: 4, stdout } }
+pub fn not_passed(stdout: Str) -> CommandResult { CommandResult { exit_code: 4, stdout } }
 
 test "--check prints a line for each task, and exits with 4 if one missed" with scenarios {
   expect run_on(tasks, late_pitch, "--check") == not_passed("""
