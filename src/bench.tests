@@ -52,8 +52,15 @@ pub data Bench {
   gap_ticks: Set<Int> = Set(),  // every tick on which the recorder was away, if only for a moment
 }
 
-pub fn run_bench(seed: u64, length: Int) -> Bench {
+// With `joins_late`, the trace's first event is a gap.
+pub fn run_bench(seed: u64, length: Int, joins_late: Bool = false) -> Bench {
   var bench = Bench {}, rng = random.new(seed)
+  if joins_late {
+    bench.lines.clear()
+    bench.lose_events()
+    bench.note_what_is_seen()
+  }
+
   for _ in 0..length {
     for _ in 0..rng.below(5) { bench.act(edit rng) }
     bench.ticks.push(bench.now)

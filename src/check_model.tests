@@ -47,17 +47,17 @@ test "each line of the check, and whether the run passes, match the model" (seed
   }
 }
 
-test "a task that passes really missed nothing, from its first known job to its last" (seed: u64) {
+test "a task that passes really missed nothing, except before the recorder joined" (seed: u64) {
+  joins_late = each(false, true)
   for length in lengths {
-    bench = run_bench(seed, length)
+    bench = run_bench(seed, length, joins_late)
     recording = recorded(bench.lines.join(";"))
+    joined_at = bench.lines.first_where(line => line.contains(" resume "))?.cut(' ').0.to_int()
     for job in bench.jobs {
       if (job.finish else length) - job.release <= deadlines[job.task] { continue }
-
-      // These are the misses that NOTES.md says a gap may still hide.
-      known = seen_jobs(bench, job.task).map(seen => seen.job.number)
-      if known.all(each => each < job.number) or known.all(each => each > job.number) { continue }
-      if not job.saw_release and job.finish is none and bench.now.is_recording { continue }
+      if joins_late and job.first_seen is none and joined_at is some(tick) {
+        if job.finish is some(finish) and finish <= tick { continue }
+      }
 
       expect not checks.all_pass(recording, [TaskId(job.task)])
     }
