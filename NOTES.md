@@ -1,17 +1,7 @@
 # Notes
 
 ## Open questions
-These were decided here. The owner may want them otherwise.
-
-- **What does `--check` say of a task with no recorded miss, if a gap touched or hid one of its
-  activations?** The ticket has it pass, with a line that says that they all met the deadline. That
-  would break rules 3 and 4, and could pass a build whose miss fell in the gap. So it gets a fourth
-  form, `pitch: UNKNOWN, 2 met the deadline of 40, 1 unknown, 3 unseen, worst 12 (#1)`, and the
-  command exits with 4, since 0 says that the deadlines were met. Should it have its own exit code?
-- **Should a gap stop a pass even if the trace shows no activation that it touched or hid?** Taken as
-  no, so that a recording that joins a running system can pass. But then a gap before a task's first
-  recorded activation, or after its last, may hide a miss. So may one that hides the release of an
-  activation that's still open at the end, which isn't counted unless it was seen to be late.
+None.
 
 ## Rules that must always hold
 1. Every tick belongs to exactly one task, interrupt, idle period or trace gap.
@@ -27,6 +17,8 @@ These were decided here. The owner may want them otherwise.
 9. A task's own sleep is never counted as lost to less urgent work.
 10. A missed deadline in a checked task always fails the check.
 11. Only `--check` exits with 4. Without it, a missed deadline doesn't change the exit code.
+12. `--check` never exits with 0 if a checked task missed a deadline in a gap, unless that gap opens
+    the trace.
 
 ## Other rules
 - The tick of an event belongs to whoever has the processor after that tick's last event. So a
@@ -68,4 +60,5 @@ These were decided here. The owner may want them otherwise.
 - `--check` counts an activation that was lost in a gap, even a gap that lasts to the trace's end,
   since it isn't known to be still open. A FAIL line's total includes the unknown activations that
   are counted, but not the unseen ones.
+- Whether a gap lies between two `release` lines goes by the order of the lines, even on one tick.
 - Ticks, priorities, deadlines and activation numbers are from 0 to 2^63 - 1, and don't wrap around.

@@ -34,13 +34,19 @@ file, with 2 for a bad option or a file that can't be read, and with 3 if output
     pitch: FAIL, 2 of 3 missed the deadline of 40, worst 60 (#2)
     yaw: UNKNOWN, 2 met the deadline of 50, 1 unknown, 3 unseen, worst 12 (#1)
     nav: PASS, 4 of 4 met the deadline of 120, worst 100 (#1)
+    radio: UNKNOWN, the gap at 66 may hide a miss
     logger: no activations to check
 
 A task fails if any of its activations missed the deadline. If none is known to have, but a trace gap
 touched or hid one, the task is UNKNOWN. An activation that's still open when the trace ends isn't
 counted, unless it's already late. `worst` is the longest response of those counted, and the earliest
-of equal ones. A gap before a task's first recorded activation, or after its last, doesn't stop it
-from passing, since the trace doesn't show that the task lost one there.
+of equal ones.
+
+A task that would otherwise pass, or have nothing to check, is also UNKNOWN if a gap may hide a miss,
+and its line gives the start of the earliest such gap. That's one that hides the release of one of
+the task's recorded activations, or that doesn't lie between two of its `release` lines. A gap that's
+the trace's first event, and has its `resume`, needn't lie between two, so a recording that joins a
+running system can pass.
 
 It exits with 4 if any line says FAIL or UNKNOWN, and otherwise with 0. Exit codes 1, 2 and 3 come
 before 4. With `--task`, only that task is printed and checked. `--worst` and `--episodes` have no
@@ -159,16 +165,16 @@ that behind a sleeping holder, only that holder's urgency counts.
 Proved of `--check`:
 
 - A task fails exactly when one of its activations was seen open past its deadline.
-- The run passes exactly when no checked task has unseen activations, and each of their recorded
-  activations met its deadline or wasn't yet seen to be late when the trace ended. So none that's
-  counted touches a gap.
+- The run passes exactly when no checked task has unseen activations or a gap that may hide a miss,
+  and each of their recorded activations met its deadline or wasn't yet seen to be late when the
+  trace ended. So none that's counted touches a gap.
+- Of the gaps that may hide a task's miss, the earliest is the one that's found.
 - A task's `worst` is a counted activation, and no counted one took longer.
 - Once the output is written, the exit code is 0 for a run that passes, and 4 for any other. Without
   `--check`, it's 0.
 
-A pass doesn't prove that no deadline was missed on the bench. A miss can hide in a gap before a
-task's first recorded activation or after its last, or in one that hides the release of an
-activation that's still open at the end. A trace with no activations at all passes.
+A pass doesn't prove that no deadline was missed on the bench. A miss can hide in a gap that opens
+the trace. A trace with no activations and no other gap passes.
 
 The rest is only tested:
 
@@ -176,6 +182,8 @@ The rest is only tested:
   others.
 - Replaying switches, interrupts and locks.
 - That no activation is dropped, and where one ends if its finish wasn't recorded.
+- Which gaps come before each activation's first line, and whether a gap opens the trace. So it's
+  only tested that a miss in any other gap stops a pass.
 - Which other lines are refused, and the line number that's given.
 - That one delay isn't split into several episodes, and that ticks which are shown as a deadlock are
   left out of a loss.

@@ -14,6 +14,7 @@ pub data Activation {
   turn: Tick,     // Until this tick, the task's running is for earlier activations.
   end: Tick,
   saw_release: Bool,
+  gaps_before: Size,  // how many gaps were over when the trace first showed it
   ending: Ending,
   queued_behind: Ending?,  // how the one before it ended, if that was after this one's release
 } where release <= turn <= end
@@ -23,7 +24,7 @@ pub fn Activation.response(self) -> Tick { @end - @release }
 
 pub fn Activation.is_whole(self) -> Bool { @saw_release and @ending == :finished }
 
-data Open { number: Int, release: Tick, saw_release: Bool }
+data Open { number: Int, release: Tick, saw_release: Bool, gaps_before: Size }
 
 // A `release` or a `finish` line of the trace.
 pub type Mark = release(number: Int, tick: Tick) | finish(number: Int, tick: Tick)
@@ -76,7 +77,7 @@ spec fn Ledger.may_come_next(self, number: Int) -> Bool {
   number == newest + 1 or (@may_skip and number > newest)
 }
 
-pub fn Ledger.release(edit self, tick: Tick, number: Tick) {
+pub fn Ledger.release(edit self, tick: Tick, number: Tick, gaps_before: Size) {
   claim succeeds == (old self).may_come_next(number)
 
   // Whatever came before, the release after this one can't skip a number or repeat one.
@@ -85,7 +86,7 @@ pub fn Ledger.release(edit self, tick: Tick, number: Tick) {
   }
 
   @marks = proof_only(@marks + [Mark.release(number, tick)])
-  @admit(Open { number, release: tick, saw_release: true })
+  @admit(Open { number, release: tick, saw_release: true, gaps_before })
 }
 
 pub fn Ledger.finish(edit self, tick: Tick, number: Tick) {
@@ -103,7 +104,7 @@ pub fn Ledger.finish(edit self, tick: Tick, number: Tick) {
 }
 
 // Notes that an activation is open at the end of a gap, so those before it have finished.
-pub fn Ledger.restate(edit self, gap_start: Tick, tick: Tick, number: Tick) {
+pub fn Ledger.restate(edit self, gap_start: Tick, tick: Tick, number: Tick, gaps_before: Size) {
   claim if succeeds { not @may_skip }
 
   if @restated is some(previous) {
@@ -121,7 +122,7 @@ pub fn Ledger.restate(edit self, gap_start: Tick, tick: Tick, number: Tick) {
       refuse("{@name} {number} can't be open, since it was over before the gap")
     }
   } else {
-    @admit(Open { number, release: tick, saw_release: false })
+    @admit(Open { number, release: tick, saw_release: false, gaps_before })
   }
 
   @restated = number
@@ -176,12 +177,22 @@ fn Ledger.close_oldest(edit self, end: Tick, ending: Ending) {
   proved require ending != :finished
     or (@open.first() is some(oldest) and @marks.has(:finish(oldest.number, end)))
 
-  Open { number, release, saw_release } = @open.pop_front() else panic("an activation is open")
+  Open { number, release, saw_release, gaps_before } =
+    @open.pop_front() else panic("an activation is open")
   var turn = release, queued_behind: Ending? = none
   if @closed.last() is some(previous) and previous.end > release {
     turn = previous.end
     queued_behind = previous.ending
   }
 
-  @closed.push(Activation { number, release, turn, end, saw_release, ending, queued_behind })
+  @closed.push(Activation {
+    number,
+    release,
+    turn,
+    end,
+    saw_release,
+    gaps_before,
+    ending,
+    queued_behind,
+  })
 }

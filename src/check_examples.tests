@@ -140,10 +140,11 @@ test "--check exits with 4 if a gap may hide a miss in a checked task" with scen
   trace = "{left_open}\n55 gap\n100 state open nav 1\n100 resume nav\n"
   expect run_on(tasks, trace, "--check") == not_passed("""
     pitch: UNKNOWN, 1 met the deadline of 40, 1 unknown, 0 unseen, worst 12 (#1)
-    nav: no activations to check
-    logger: no activations to check
+    nav: UNKNOWN, the gap at 55 may hide a miss
+    logger: UNKNOWN, the gap at 55 may hide a miss
 
     """)
 
-  expect run_on(tasks, trace, "--check --task nav") == printed("nav: no activations to check\n")
+  expect run_on(tasks, "{trace}101 release nav 2\n", "--check --task nav")
+    == printed("nav: no activations to check\n")
 }

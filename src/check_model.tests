@@ -9,7 +9,34 @@ import ./task_set { TaskId }
 // Nearly every long run has a miss, so most of these are short.
 const lengths = [15, 30, 60, 180]
 
+// Goes by the trace's own lines.
+fn doubtful_gap(bench: Bench, task: Int) -> Text? {
+  lines = bench.lines
+  release = " release {task_names[task]} "
+  hidden = bench.jobs.filter(job => job.task == task and not job.saw_release)
+  first_mentions = hidden.filter_map(job => {
+    lines.find_where(line => line.ends_with(" state open {task_names[task]} {job.number}"))
+  })
+
+  for at, line in lines {
+    start = line.strip_suffix(" gap") else continue
+    resume = lines[at..].find_where(each => each.contains(" resume ")) else return start
+    if first_mentions.any(mention => at < mention < at + resume) { return start }
+    is_between = lines[..at].any(each => each.contains(release))
+      and lines[at..].any(each => each.contains(release))
+    if at > 0 and not is_between { return start }
+  }
+
+  none
+}
+
 fn expected_summary(bench: Bench, task: Int) -> Text {
+  summary = summary_of_jobs(bench, task)
+  if summary.starts_with("FAIL") or summary.starts_with("UNKNOWN") { return summary }
+  doubtful_gap(bench, task).map(start => "UNKNOWN, the gap at {start} may hide a miss") else summary
+}
+
+fn summary_of_jobs(bench: Bench, task: Int) -> Text {
   deadline = deadlines[task]
   jobs = seen_jobs(bench, task)
   counted = jobs.filter(seen => {
@@ -34,8 +61,9 @@ fn expected_summary(bench: Bench, task: Int) -> Text {
 }
 
 test "each line of the check, and whether the run passes, match the model" (seed: u64) {
+  joins_late = each(false, true)
   for length in lengths {
-    bench = run_bench(seed, length)
+    bench = run_bench(seed, length, joins_late)
     recording = recorded(bench.lines.join(";"))
     tasks = recording.set.most_urgent_first()
     var output = List<u8>(), expected = ""
@@ -73,7 +101,7 @@ test "the bench reaches every form of the check's line" {
     }
   }
 
-  for part in ["PASS", "FAIL", "UNKNOWN", "no activations", "+ (#"] {
+  for part in ["PASS", "FAIL", "unseen", "may hide", "no activations", "+ (#"] {
     expect summaries.any(each => each.contains(part))
   }
 }

@@ -2,17 +2,26 @@
 import ./activations { Activation }
 import ./cases
 import ./replay { Recording }
+import ./syntax { Tick }
 import ./task_set { TaskId }
 import ./wording { response_text }
 
 type Outcome =
   | passed
   | failed
-  | unknown  // No miss was recorded, but a gap may hide one.
+  | unknown  // No miss was recorded, but a gap touched an activation, or hid a whole one.
+  | gap_may_hide_miss(start: Tick)
   | nothing_to_check
 
 // What one task's counted activations come to.
-data Check { met: Size, missed: Size, unknown: Size, unseen: Int, worst: Activation? }
+data Check {
+  met: Size,
+  missed: Size,
+  unknown: Size,
+  unseen: Int,
+  worst: Activation?,
+  doubtful_gap: Tick?,  // the start of the earliest gap that may hide a miss
+}
 
 spec fn is_late(recording: Recording, task: TaskId, activation: Activation) -> Bool {
   activation.end - activation.release > recording.set.tasks[task].deadline
@@ -21,6 +30,41 @@ spec fn is_late(recording: Recording, task: TaskId, activation: Activation) -> B
 // A run stops at an arbitrary moment, so what's still open then counts only if it's already late.
 fn is_counted(recording: Recording, task: TaskId, activation: Activation) -> Bool {
   activation.ending != :cut_off or recording.verdict(task, activation) == :missed
+}
+
+// Whether the gap at `index` may hide a miss. This goes by the order of the lines, since a gap may
+// share its tick with a release on either side.
+spec fn may_hide_miss(recording: Recording, task: TaskId, index: Int) -> Bool {
+  closed = recording.ledgers[task].closed
+  hides_release = any each in closed { not each.saw_release and each.gaps_before == index }
+  follows_release = any each in closed { each.saw_release and each.gaps_before <= index }
+  precedes_release = any each in closed { each.saw_release and each.gaps_before > index }
+  opens_trace = index == 0 and recording.joined_late
+  hides_release or not (opens_trace or (follows_release and precedes_release))
+}
+
+// Returns the position of the earliest gap that may hide a miss.
+fn first_doubtful_gap(recording: Recording, task: TaskId) -> Size? {
+  claim if result is some(index) {
+    index < recording.gaps.all.size and may_hide_miss(recording, task, index)
+  }
+
+  claim every index in 0..(result else recording.gaps.all.size) {
+    not may_hide_miss(recording, task, index)
+  }
+
+  closed = recording.ledgers[task].closed
+
+  // If a release comes before the first gap that needs one, all is well up to the last release.
+  var index: Size = if recording.joined_late { 1 } else { 0 }
+  released = closed.filter_map(each => if each.saw_release { each.gaps_before } else { none })
+  if released.any(count => count <= index) and released.max() is some(last) {
+    index = max(index, last)
+  }
+
+  hidden = closed.filter_map(each => if each.saw_release { none } else { each.gaps_before })
+  if hidden.min() is some(first) { index = min(index, first) }
+  if index < recording.gaps.all.size { index } else { none }
 }
 
 fn check(recording: Recording, task: TaskId) -> Check {
@@ -68,12 +112,20 @@ fn check(recording: Recording, task: TaskId) -> Check {
     }
   }
 
-  Check { met, missed, unknown, unseen: ledger.unseen_count(), worst: cases.slowest(counted) }
+  Check {
+    met,
+    missed,
+    unknown,
+    unseen: ledger.unseen_count(),
+    worst: cases.slowest(counted),
+    doubtful_gap: first_doubtful_gap(recording, task).map(index => recording.gaps.all[index].start),
+  }
 }
 
 fn Check.outcome(self) -> Outcome {
   if @missed > 0 { return :failed }
   if @unknown > 0 or @unseen > 0 { return :unknown }
+  if @doubtful_gap is some(start) { return :gap_may_hide_miss(start) }
   if @met > 0 { :passed } else { :nothing_to_check }
 }
 
@@ -83,13 +135,15 @@ pub fn all_pass(recording: Recording, tasks: [TaskId]) -> Bool {
     Int(task) < recording.set.tasks.size and Int(task) < recording.ledgers.items.size
   }
 
-  // It passes exactly when nothing is unseen, and each activation met its deadline or was still
-  // open with time left.
+  // It passes exactly when nothing is unseen, no gap may hide a miss, and each activation met its
+  // deadline or was still open with time left.
   claim result == every task in tasks {
-    recording.ledgers[task].unseen_count() <= 0 and every each in recording.ledgers[task].closed {
-      recording.verdict(task, each) == :met
-        or (each.ending == :cut_off and not is_late(recording, task, each))
-    }
+    recording.ledgers[task].unseen_count() <= 0
+      and (every index in 0..recording.gaps.all.size { not may_hide_miss(recording, task, index) })
+      and every each in recording.ledgers[task].closed {
+        recording.verdict(task, each) == :met
+          or (each.ending == :cut_off and not is_late(recording, task, each))
+      }
   }
 
   // A build is never called good with a late activation, or on the word of one that touches a gap.
@@ -104,7 +158,7 @@ pub fn all_pass(recording: Recording, tasks: [TaskId]) -> Bool {
   }
 
   for task in tasks {
-    if check(recording, task).outcome() is :failed | :unknown { return false }
+    if check(recording, task).outcome() is not :passed | :nothing_to_check { return false }
   }
 
   true
@@ -125,6 +179,7 @@ fn Check.summary(self, deadline: Int) -> Text {
     :failed => "FAIL, {@missed} of {counted} missed the deadline of {deadline}{worst}"
     :unknown =>
       "UNKNOWN, {@met} met the deadline of {deadline}, {@unknown} unknown, {@unseen} unseen{worst}"
+    :gap_may_hide_miss(start) => "UNKNOWN, the gap at {start} may hide a miss"
     :nothing_to_check => "no activations to check"
   }
 }

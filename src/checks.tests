@@ -27,7 +27,7 @@ test "an activation that's open at the end counts only if it's already late" {
 }
 
 test "that's so even if a gap touches it" {
-  across = "{two_open}; 22 gap; 24 state open high 2; 24 resume high"
+  across = "{two_open}; 22 gap; 24 state open high 2; 24 resume high; 25 release high 3"
   expect checked("{across}; 30 end") == ("PASS, 1 of 1 met the deadline of 10, worst 4 (#1)", true)
   expect checked("{across}; 31 end")
     == ("FAIL, 1 of 2 missed the deadline of 10, worst 11+ (#2)", false)
@@ -74,11 +74,46 @@ test "the unseen activations may span the whole range of numbers" {
     == "UNKNOWN, 0 met the deadline of 10, 2 unknown, {last - 1} unseen, worst 1+ (#0)"
 }
 
-test "a gap that touches and hides none of a task's activations doesn't stop it from passing" {
+test "a gap between two releases, or one that opens the trace, needn't stop a task from passing" {
   expect checked("{one_met}; 9 gap; 15 resume high; 20 release high 2; 22 finish high 2")
     == ("PASS, 2 of 2 met the deadline of 10, worst 4 (#1)", true)
   expect checked("0 gap; 5 resume high; 20 release high 7; 22 finish high 7")
     == ("PASS, 1 of 1 met the deadline of 10, worst 2 (#7)", true)
+}
+
+fn doubted(start: Int) -> (Text, Bool) { ("UNKNOWN, the gap at {start} may hide a miss", false) }
+
+test "a gap after a task's last release, or before its first, may hide a miss" {
+  expect checked("{one_met}; 6 gap; 1000000 end") == doubted(6)
+  expect checked("{one_met}; 6 gap; 6 resume idle; 7 gap; 9 resume idle") == doubted(6)
+  expect checked("{two_open}; 22 gap; 24 state open high 2; 24 resume high; 30 end") == doubted(22)
+  expect checked("1 switch idle; 2 gap; 5 resume high; 6 release high 7; 7 finish high 7; 8 gap")
+    == doubted(2)
+}
+
+test "a gap on the tick of a release is on the side that its line is" {
+  expect checked("{one_met}; 20 gap; 20 resume high; 20 release high 2").1
+  expect checked("{two_open}; 20 gap; 20 state open high 2; 20 resume high") == doubted(20)
+}
+
+test "a gap that hides a release may hide a miss, wherever it is" {
+  expect checked("0 gap; 5 state open high 1; 5 resume high; 6 release high 2") == doubted(0)
+  expect checked(
+    "{one_met}; 6 gap; 9 resume high; 9 gap; 9 state open high 2; 9 resume high; 9 release high 3"
+  ) == doubted(9)
+}
+
+test "only a gap that's the first event, and has its resume, opens the trace" {
+  expect checked("3 gap; 5 resume idle") == ("no activations to check", true)
+  trace = each(
+    "3 gap",
+    "3 gap; 1000000 end",
+    "3 gap; 5 state inside timer",
+    "3 switch idle; 3 gap; 5 resume idle",
+    "3 gap; 3 resume idle; 3 gap; 5 resume idle",
+  )
+
+  expect checked(trace) == doubted(3)
 }
 
 test "a recorded miss fails the task, whatever the gaps hide" {

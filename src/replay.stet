@@ -19,6 +19,7 @@ pub type Recording {
   pub readonly end: Tick,
   pub readonly processor: Processor,
   pub readonly gaps: Gaps,
+  pub readonly joined_late: Bool,  // The first event is a gap, and that has its `resume`.
 }
   // The gaps that verdicts go by are exactly the ticks that the report gives to a gap.
   claim every tick in 0..@end { (@processor.owners.at(tick) == :gap) == @gaps.has_tick(tick) }
@@ -63,6 +64,8 @@ pub type Replay {
   now: Tick = 0,  // the tick of the latest line
   processor: Processor = Processor(),
   gaps: Gaps = Gaps(),
+  opened_with_gap: Bool = false,
+  has_resumed: Bool = false,
   phase: Phase = :not_started,
 }
   claim @processor.owners.last_change() <= @now and @sleeps.is_up_to(@now)
@@ -159,6 +162,7 @@ pub fn Replay.add_line(edit self, line: [u8]) {
   }
 
   (tick, event) = events.parse_line(line, @set) else return
+  if @phase is :not_started { @opened_with_gap = event is :gap }
   @advance_to(tick)
   if @gap_start() is some(start) { @apply_in_gap(start, event) } else { @apply(event) }
 }
@@ -192,8 +196,9 @@ pub fn Replay.finish(take self) -> Recording? {
 
   if @phase is :not_started { return none }
   if @phase is not :ended { @end() }
+  joined_late = @opened_with_gap and @has_resumed
   Replay { set, ledgers, locks, sleeps, start, now, processor, gaps, .. } = take self
-  Recording { set, ledgers, locks, sleeps, start, end: now, processor, gaps }
+  Recording { set, ledgers, locks, sleeps, start, end: now, processor, gaps, joined_late }
 }
 
 // Returns none unless the trace is in a gap.
@@ -224,7 +229,7 @@ fn Replay.apply(edit self, event: Event) {
   claim @gaps.all == old @gaps.all and (@gap_start() is not none) == (event is :gap)
 
   match event {
-    :release(task, number) => @ledgers[task].release(@now, number)
+    :release(task, number) => @ledgers[task].release(@now, number, @gaps.all.size)
     :finish(task, number) => {
       @check_can_act(task)
       @ledgers[task].finish(@now, number)
@@ -303,7 +308,7 @@ fn Replay.restate(edit self, gap_start: Tick, fact: Fact) {
   proved require @gap_start() == gap_start
 
   match fact {
-    :open(task, number) => @ledgers[task].restate(gap_start, @now, number)
+    :open(task, number) => @ledgers[task].restate(gap_start, @now, number, @gaps.all.size)
     :holds(task, lock) => @locks.acquire(@set, @now, task, @locks.named(lock))
     :waits(task, lock) => {
       @sleeps.check_awake(@set, task)
@@ -325,6 +330,7 @@ fn Replay.resume(edit self, gap_start: Tick, task: TaskId?) {
   for edit ledger in @ledgers.items { ledger.resume(gap_start) }
   @gaps.add(Gap { start: gap_start, end: @now })
   @processor.switch(@now, task)
+  @has_resumed = true
   @phase = :recording
 }
 

@@ -40,7 +40,12 @@ awk 'BEGIN {
 "$PROGRAM" tasks gaps > out
 grep -qE '^  loop +2 +10 +100000 +0 +0 +0 +5$' out
 grep -qE '^  loop +100000 +300000 +3$' out
-"$PROGRAM" tasks gaps --check > out
+code=0
+"$PROGRAM" tasks gaps --check > out || code=$?
+[ "$code" = 4 ]
+grep -qxF 'loop: UNKNOWN, the gap at 2000010 may hide a miss' out
+echo '2000020 release loop 100001' >> gaps
+"$PROGRAM" tasks gaps --check --task loop > out
 grep -qxF 'loop: PASS, 100000 of 100000 met the deadline of 10, worst 5 (#1)' out
 
 # Each of 200 tasks waits for the one before it.
