@@ -83,3 +83,10 @@ test "a run may join a running system, and neither file needs a newline after an
   expect run_on(two_tasks.trim_end(), trace, "--check --task high")
     == printed("high: PASS, 2 of 2 met the deadline of 10, worst 7 (#8)\n")
 }
+
+const late_high = "0 release high 1\n0 switch high\n20 finish high 1\n"
+
+test "a second --task is a bad option" with scenarios {
+  outcome = run_on(two_tasks, late_high, "--check --task high --task low")
+  expect outcome.exit_code == 2 and outcome.stdout == "" and outcome.stderr.contains("--task")
+}
