@@ -280,3 +280,18 @@ test "a bad task file is named, with the line" with scenarios {
     expect run_command("x -") == stopped(2, "\"x\": no such file or folder")
   })
 }
+
+test "one --task is answered, and of several, none is dropped in silence" with scenarios {
+  with_tool(() => {
+    names = List.filled_by(each(1, 2, 3), _ => each("pitch", "log"))
+    options = names.map(name => "--task{each(" ", "=")}{name}").join(" ")
+    view = each("", " --check", " --list", " --activation 1")
+    trace = "0 release pitch 1\n0 release log 1\n50 end\n"
+    outcome = run_command("tasks - {options}{view}", input: trace)
+    if names is [name] {
+      expect outcome.stderr == "" and outcome.stdout.contains(name)
+    } else {
+      expect outcome.exit_code == 2 and outcome.stdout == "" and outcome.stderr.contains("--task")
+    }
+  })
+}
