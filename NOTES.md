@@ -61,4 +61,5 @@ None.
   since it isn't known to be still open. A FAIL line's total includes the unknown activations that
   are counted, but not the unseen ones.
 - Whether a gap lies between two `release` lines goes by the order of the lines, even on one tick.
+- Of an option other than `--task` that's given twice, the last counts.
 - Ticks, priorities, deadlines and activation numbers are from 0 to 2^63 - 1, and don't wrap around.

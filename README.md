@@ -26,7 +26,8 @@ To see more cases, one activation's timeline, or every activation as CSV:
     tmp/whylate example/tasks.txt - --list < example/trace.txt
 
 It exits with 0 after any report, even one with missed deadlines, with 1 for a bad line in either
-file, with 2 for a bad option or a file that can't be read, and with 3 if output was lost.
+file, with 2 for a bad option or a file that can't be read, and with 3 if output was lost. Giving
+`--task` twice is a bad option.
 
 ## A pass or fail for a script
 `--check` prints a line for each task in place of the report, most urgent first:

@@ -131,8 +131,19 @@ fn run(options: Options) -> u8 {
   if options.check and not checks.all_pass(recording, tasks) { check_not_passed } else { 0 }
 }
 
+// cli keeps the last of a repeated option, or else refuses to let any option be repeated.
+fn is_task_repeated() -> Bool {
+  args = Env.args()
+  options = args[..args.find_where(arg => arg == "--") else args.size]
+  options.count(arg => arg == "--task" or arg.starts_with("--task=")) > 1
+}
+
 fn main() -> u8 {
   options = cli.read<Options>("whylate") catch e { return cli.report(e) }
+  if is_task_repeated() {
+    return cli.report(cli.invalid("whylate", "--task was given twice"))
+  }
+
   run(options) catch stop {
     io.report(stop.exit_code, "whylate: {system.unquoted_line(stop.message)}")
   }

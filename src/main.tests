@@ -106,6 +106,7 @@ test "--worst says how many cases to explain" with scenarios {
     expect case_titles("tasks - --worst 2")
       == [missed, "pitch #3: met its deadline of 40, with 20 to spare"]
     expect case_titles("tasks - --worst 0").is_empty()
+    expect case_titles("tasks - --worst 0 --worst 1") == [missed]
     expect run_command("tasks - --worst -1").exit_code == 2
   })
 }
@@ -293,5 +294,13 @@ test "one --task is answered, and of several, none is dropped in silence" with s
     } else {
       expect outcome.exit_code == 2 and outcome.stdout == "" and outcome.stderr.contains("--task")
     }
+  })
+}
+
+test "a file that's called --task isn't a second --task" with scenarios {
+  with_tool(() => {
+    write_file("--task", "0 end\n")
+    expect run_command("--check --task log -- tasks --task")
+      == CommandResult { stdout: "log: no activations to check\n" }
   })
 }
