@@ -78,6 +78,7 @@ test "--check exits with 0 if all met, and ignores --worst and --episodes" with 
     100 switch yaw
     120 finish yaw 9
     120 switch idle
+
     """
 
   expect run_on(equals, trace, "--check --worst 0 --episodes 5") == printed("""

@@ -55,6 +55,7 @@ test "each task's activations are counted by verdict" with scenarios {
       200 state open pitch 5
       200 resume pitch
       245 finish pitch 5
+
       """
 
     expect run_command("tasks -", input: trace).stdout.contains("""
@@ -76,6 +77,7 @@ test "the worst response includes the time behind an earlier activation" with sc
       5 release pitch 2
       30 finish pitch 1
       50 finish pitch 2
+
       """
 
     expect run_command("tasks -", input: trace).stdout
@@ -91,6 +93,7 @@ const three_activations = """
   95 finish pitch 2
   100 release pitch 3
   120 finish pitch 3
+
   """
 
 // Returns the first line of each case that the report explains.
@@ -247,7 +250,7 @@ test "--activation takes the largest number that a trace may have" with scenario
     last = Int.max_value()
     expect run_command(
       "tasks - --task pitch --activation {last}",
-      input: "0 release pitch {last}",
+      input: "0 release pitch {last}\n",
     ).stdout.starts_with("pitch #{last}: unknown")
   })
 }

@@ -36,6 +36,7 @@ test "a task's own sleep isn't blamed on what ran meanwhile" with scenarios {
     16 finish pitch 1
     16 switch logger
     20 finish logger 1
+
     """
 
   expect run_on(two_tasks, trace) == printed("""
@@ -93,6 +94,7 @@ test "the CSV gives a sleep to each open activation, queued or not" with scenari
     51 switch pitch
     54 finish pitch 1
     60 finish pitch 2
+
     """
 
   expect run_on(two_tasks, trace, "--list") == printed("""
@@ -112,6 +114,7 @@ test "a switch to a sleeper is refused, even after a release" with scenarios {
     40 release pitch 2
     40 switch pitch
     45 finish pitch 1
+
     """
 
   expect run_on(two_tasks, trace)
@@ -160,6 +163,7 @@ test "a timeline shows when a chain ends at a sleeper" with scenarios {
     20 switch pitch
     22 unlock pitch bus
     23 finish pitch 1
+
     """
 
   expect run_on(three_tasks, trace, "--task pitch --activation 1") == printed("""
@@ -208,6 +212,7 @@ test "a less urgent holder that sleeps causes an episode, even on an idle proces
     42 switch pitch
     50 unlock pitch bus
     52 finish pitch 1
+
     """
 
   expect run_on(two_tasks, trace, "--worst 0") == printed("""
@@ -260,6 +265,7 @@ test "a more urgent holder that sleeps causes no episode, and has a row for each
     16 switch nav
     18 unlock nav bus
     20 finish nav 1
+
     """
 
   expect run_on(three_tasks, trace) == printed("""
@@ -323,6 +329,7 @@ test "a sleep that a gap interrupts counts twice, and its length is a lower boun
     17 switch logger
     18 unlock logger table
     20 finish logger 1
+
     """
 
   expect run_on(two_tasks, trace, "--task logger") == printed("""
