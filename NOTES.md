@@ -19,6 +19,8 @@ None.
 11. Only `--check` exits with 4. Without it, a missed deadline doesn't change the exit code.
 12. `--check` never exits with 0 if a checked task missed a deadline in a gap, unless that gap opens
     the trace.
+13. Cutting a valid trace at any byte after its first event's line never gets it refused, or invents
+    a miss. So rule 7 doesn't reach an unfinished last line that isn't read.
 
 ## Other rules
 - The tick of an event belongs to whoever has the processor after that tick's last event. So a
@@ -61,5 +63,8 @@ None.
   since it isn't known to be still open. A FAIL line's total includes the unknown activations that
   are counted, but not the unseen ones.
 - Whether a gap lies between two `release` lines goes by the order of the lines, even on one tick.
+- An `end` is read even if it's the last line and lacks its newline, and so is any line after an
+  `end`. Either is refused if it contradicts the lines before it.
+- If a trace is cut short before it has any event, the warning comes first, and then the refusal.
 - Of an option other than `--task` that's given twice, the last counts.
 - Ticks, priorities, deadlines and activation numbers are from 0 to 2^63 - 1, and don't wrap around.

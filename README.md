@@ -47,7 +47,8 @@ A task that would otherwise pass, or have nothing to check, is also UNKNOWN if a
 and its line gives the start of the earliest such gap. That's one that hides the release of one of
 the task's recorded activations, or that doesn't lie between two of its `release` lines. A gap that's
 the trace's first event, and has its `resume`, needn't lie between two, so a recording that joins a
-running system can pass.
+running system can pass. With no such gap, the task gets `UNKNOWN, the trace was cut short` if the
+trace stops within a line.
 
 It exits with 4 if any line says FAIL or UNKNOWN, and otherwise with 0. Exit codes 1, 2 and 3 come
 before 4. With `--task`, only that task is printed and checked. `--worst` and `--episodes` have no
@@ -80,8 +81,11 @@ is so: `state open TASK N` for each unfinished activation, oldest first, `state 
 `state waits TASK LOCK`, `state sleeps TASK WHAT`, and `state inside IRQ`, outermost first. A
 recording that joins a running system begins with a `gap`, and then these.
 
-A trace that was cut short, as when the writer of a pipe dies, is reported as far as it goes, with
-no warning.
+In a trace with no `end` event, a last line that lacks its newline isn't read, even if it looks
+whole. Unless it's blank or only a comment, the trace was cut short, as when the writer of a pipe
+dies. A warning on standard error gives the file and the line, and the answer comes from the lines
+before it. So a handwritten trace needs its final newline, or an `end`. A cut that falls between two
+lines can't be noticed, and reads as a shorter run. The task file needs no final newline.
 
 ## Reading the output
 - **met**: the release and finish were recorded, within the deadline, and no gap touches them or
@@ -124,6 +128,8 @@ Proved of the replay, for the lines that it accepts:
   excuses one is partly proved, and otherwise tested.
 - A task is asleep from its `sleep` or `state sleeps` line, on what that line names, until its
   `wake`, a `gap` or the end, and at no other tick.
+- An unfinished last line is never refused and adds nothing to the record, unless it's an `end` or
+  comes after one.
 - Nothing is reported until the trace has been read, or once a line of it has been refused.
 
 Proved of ticks and verdicts:
@@ -166,9 +172,9 @@ that behind a sleeping holder, only that holder's urgency counts.
 Proved of `--check`:
 
 - A task fails exactly when one of its activations was seen open past its deadline.
-- The run passes exactly when no checked task has unseen activations or a gap that may hide a miss,
-  and each of their recorded activations met its deadline or wasn't yet seen to be late when the
-  trace ended. So none that's counted touches a gap.
+- The run passes exactly when the trace wasn't found to be cut short, no checked task has unseen
+  activations or a gap that may hide a miss, and each of their recorded activations met its deadline
+  or wasn't yet seen to be late when the trace ended. So none that's counted touches a gap.
 - Of the gaps that may hide a task's miss, the earliest is the one that's found.
 - A task's `worst` is a counted activation, and no counted one took longer.
 - Once the output is written, the exit code is 0 for a run that passes, and 4 for any other. Without
@@ -181,6 +187,7 @@ The rest is only tested:
 
 - Reading the files and parsing their lines, apart from telling `gap`, `resume` and `end` from the
   others.
+- Noticing that a trace was cut short, and that a cut never gets it refused or invents a miss.
 - Replaying switches, interrupts and locks.
 - That no activation is dropped, and where one ends if its finish wasn't recorded.
 - Which gaps come before each activation's first line, and whether a gap opens the trace. So it's

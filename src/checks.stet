@@ -11,6 +11,7 @@ type Outcome =
   | failed
   | unknown  // No miss was recorded, but a gap touched an activation, or hid a whole one.
   | gap_may_hide_miss(start: Tick)
+  | cut_short
   | nothing_to_check
 
 // What one task's counted activations come to.
@@ -21,6 +22,7 @@ data Check {
   unseen: Int,
   worst: Activation?,
   doubtful_gap: Tick?,  // the start of the earliest gap that may hide a miss
+  is_cut_short: Bool,
 }
 
 spec fn is_late(recording: Recording, task: TaskId, activation: Activation) -> Bool {
@@ -119,6 +121,7 @@ fn check(recording: Recording, task: TaskId) -> Check {
     unseen: ledger.unseen_count(),
     worst: cases.slowest(counted),
     doubtful_gap: first_doubtful_gap(recording, task).map(index => recording.gaps.all[index].start),
+    is_cut_short: recording.is_cut_short,
   }
 }
 
@@ -126,6 +129,7 @@ fn Check.outcome(self) -> Outcome {
   if @missed > 0 { return :failed }
   if @unknown > 0 or @unseen > 0 { return :unknown }
   if @doubtful_gap is some(start) { return :gap_may_hide_miss(start) }
+  if @is_cut_short { return :cut_short }
   if @met > 0 { :passed } else { :nothing_to_check }
 }
 
@@ -135,10 +139,11 @@ pub fn all_pass(recording: Recording, tasks: [TaskId]) -> Bool {
     Int(task) < recording.set.tasks.size and Int(task) < recording.ledgers.items.size
   }
 
-  // It passes exactly when nothing is unseen, no gap may hide a miss, and each activation met its
-  // deadline or was still open with time left.
+  // It passes exactly when the trace wasn't cut short, nothing is unseen, no gap may hide a miss,
+  // and each activation met its deadline or was still open with time left.
   claim result == every task in tasks {
-    recording.ledgers[task].unseen_count() <= 0
+    not recording.is_cut_short
+      and recording.ledgers[task].unseen_count() <= 0
       and (every index in 0..recording.gaps.all.size { not may_hide_miss(recording, task, index) })
       and every each in recording.ledgers[task].closed {
         recording.verdict(task, each) == :met
@@ -180,6 +185,7 @@ fn Check.summary(self, deadline: Int) -> Text {
     :unknown =>
       "UNKNOWN, {@met} met the deadline of {deadline}, {@unknown} unknown, {@unseen} unseen{worst}"
     :gap_may_hide_miss(start) => "UNKNOWN, the gap at {start} may hide a miss"
+    :cut_short => "UNKNOWN, the trace was cut short"
     :nothing_to_check => "no activations to check"
   }
 }

@@ -1,6 +1,7 @@
 // The command: it reads the files, and prints the report. No other module uses a port.
 import cli
 import io
+import streams
 import system
 import ./cases
 import ./checks
@@ -36,27 +37,36 @@ const bad_request: u8 = 2
 const lost_output: u8 = 3
 const check_not_passed: u8 = 4
 
+const byte_order_mark = "\u{feff}"
+
 // Nothing is reported until the whole trace has been read, or once any of its lines is refused.
 claim before io.with_stdout(_) { read_trace returned _ and Replay.add_line never failed }
 claim never uses Stdout except [io.with_stdout, cli.read, cli.report]  // cli prints the help.
 
-// Passes each line of a file, or else of standard input, to `add_line`.
-fn read_lines(path: Path?, name: Str, add_line: fn([u8]) fails BadLine) {
-  var line_number = 0
-  io.reader_or_stdin(path).each_line(line => {
-    line_number += 1
-    add_line(line)
-  }) catch e {
+// Passes each line of a file, or else of standard input, to `add_line`, with its newline if it has
+// one. Returns the number of the last line.
+fn read_lines(path: Path?, name: Str, add_line: fn([u8]) fails BadLine) -> Size {
+  var lines = streams.LineReader(system.no_limit)
+  {
+    var input = io.reader_or_stdin(path)
+    while lines.next(() => input.next()) {
+      line = lines.line_with_ending()
+      add_line(if lines.number == 1 { line.strip_prefix(byte_order_mark) else line } else { line })
+    }
+  } catch e {
     fail match e {
-      BadLine(bad) => Stop { exit_code: bad_input, message: "{name}:{line_number}: {bad.reason}" }
+      BadLine(bad) => Stop { exit_code: bad_input, message: "{name}:{lines.number}: {bad.reason}" }
       io.Error(error) => Stop { exit_code: bad_request, message: "{error}" }
+      streams.LineTooLong(_) => panic("lines have no limit")
     }
   }
+
+  lines.number
 }
 
 fn read_tasks(file: cli.File) -> TaskSet {
   var set = TaskSet()
-  read_lines(file.path(), file.text(), line => set.add_line(line))
+  _ = read_lines(file.path(), file.text(), line => set.add_line(line))
   if set.tasks.is_empty() {
     fail Stop { exit_code: bad_input, message: "{file.text()}: there are no tasks" }
   }
@@ -66,7 +76,15 @@ fn read_tasks(file: cli.File) -> TaskSet {
 
 fn read_trace(file: cli.FileOrDash, take set: TaskSet) -> Recording {
   var replay = Replay(set)
-  read_lines(file.path(), file.text(), line => replay.add_line(line))
+  last_line = read_lines(file.path(), file.text(), line => {
+    if line.ends_with("\n") { replay.add_line(line) } else { replay.add_unfinished_line(line) }
+  })
+
+  if replay.is_cut_short {
+    warning = "{file.text()}:{last_line}: the trace was cut short, so this line wasn't read"
+    Log.line("whylate: {system.unquoted_line(warning)}")
+  }
+
   replay.finish()
     else fail Stop { exit_code: bad_input, message: "{file.text()}: there are no events" }
 }

@@ -307,3 +307,41 @@ test "a file that's called --task isn't a second --task" with scenarios {
       == CommandResult { stdout: "log: no activations to check\n" }
   })
 }
+
+test "a last line needs no newline if it's blank, a comment, an end or after one" with scenarios {
+  with_tool(() => {
+    last = each("", " \t", "# 9 rel", "9 end", "9 end\r", "9 end # do", "9 end\n# done")
+    expect run_command("tasks - --check --task log", input: "5 switch log\n{last}")
+      == CommandResult { stdout: "log: no activations to check\n" }
+    expect run_command("tasks -", input: "5 switch log\n4 end")
+      == stopped(1, "-:2: time goes backward, from 5 to 4")
+    expect run_command("tasks -", input: "5 end\n6 gap")
+      == stopped(1, "-:2: the trace has already ended")
+    expect run_command("tasks -", input: "5 end\n6 ga") == stopped(1, "-:2: 'ga' isn't an event")
+  })
+}
+
+test "any other last line needs its newline, even if it's the only one" with scenarios {
+  with_tool(() => {
+    last = each("9", "9 en", "9 end 1", "end", "9 gap # why", "9 gap\r")
+    warning = "whylate: -:2: the trace was cut short, so this line wasn't read\n"
+    expect run_command("tasks - --check --task log", input: "5 switch log\n{last}")
+      == CommandResult {
+        exit_code: 4,
+        stdout: "log: UNKNOWN, the trace was cut short\n",
+        stderr: warning,
+      }
+
+    expect run_command("tasks -", input: "# bench 4\n{last}")
+      == CommandResult { exit_code: 1, stderr: "{warning}whylate: -: there are no events\n" }
+  })
+}
+
+test "either file may have a byte order mark, and CR LF" with scenarios {
+  with_tool(() => {
+    write_file("marked", "\u{feff}log priority 1 deadline 9\r\n")
+    trace = each("\u{feff}# bench 4\r\n5 switch log\r\n", "\u{feff}5 end")
+    expect run_command("marked - --check", input: trace)
+      == CommandResult { stdout: "log: no activations to check\n" }
+  })
+}

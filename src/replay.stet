@@ -19,7 +19,8 @@ pub type Recording {
   pub readonly end: Tick,
   pub readonly processor: Processor,
   pub readonly gaps: Gaps,
-  pub readonly joined_late: Bool,  // The first event is a gap, and that has its `resume`.
+  pub readonly joined_late: Bool,   // The first event is a gap, and that has its `resume`.
+  pub readonly is_cut_short: Bool,  // The last line was unfinished, and wasn't read.
 }
   // The gaps that verdicts go by are exactly the ticks that the report gives to a gap.
   claim every tick in 0..@end { (@processor.owners.at(tick) == :gap) == @gaps.has_tick(tick) }
@@ -66,6 +67,7 @@ pub type Replay {
   gaps: Gaps = Gaps(),
   opened_with_gap: Bool = false,
   has_resumed: Bool = false,
+  pub readonly is_cut_short: Bool = false,
   phase: Phase = :not_started,
 }
   claim @processor.owners.last_change() <= @now and @sleeps.is_up_to(@now)
@@ -167,6 +169,18 @@ pub fn Replay.add_line(edit self, line: [u8]) {
   if @gap_start() is some(start) { @apply_in_gap(start, event) } else { @apply(event) }
 }
 
+// Takes a last line that lacks its newline. Unless the trace has an `end`, that may be only the
+// start of what the recorder was writing, however whole it looks.
+pub fn Replay.add_unfinished_line(edit self, line: [u8]) {
+  // What's left of an event is never refused, and adds nothing to the record.
+  claim old @phase is :ended
+    or events.parse_line(line, old @set) returns some((_, :end))
+    or (succeeds and identical(self, Replay { ..old self, is_cut_short: @is_cut_short }))
+
+  is_end_or_blank = (events.parse_line(line, @set) is none | some((_, :end))) catch _ { false }
+  if is_end_or_blank or @phase is :ended { @add_line(line) } else { @is_cut_short = true }
+}
+
 // Returns none if the trace had no events.
 pub fn Replay.finish(take self) -> Recording? {
   claim terminates
@@ -197,8 +211,19 @@ pub fn Replay.finish(take self) -> Recording? {
   if @phase is :not_started { return none }
   if @phase is not :ended { @end() }
   joined_late = @opened_with_gap and @has_resumed
-  Replay { set, ledgers, locks, sleeps, start, now, processor, gaps, .. } = take self
-  Recording { set, ledgers, locks, sleeps, start, end: now, processor, gaps, joined_late }
+  Replay { set, ledgers, locks, sleeps, start, now, processor, gaps, is_cut_short, .. } = take self
+  Recording {
+    set,
+    ledgers,
+    locks,
+    sleeps,
+    start,
+    end: now,
+    processor,
+    gaps,
+    joined_late,
+    is_cut_short,
+  }
 }
 
 // Returns none unless the trace is in a gap.

@@ -23,6 +23,12 @@ expect_exit 1 tasks.txt damaged > out
 [ ! -s out ]
 grep -qxF 'whylate: damaged:27: table is held by logger' err
 
+# A writer that dies in the middle of a line gets a warning, and a report of the lines before it.
+head -n 27 trace.txt | expect_exit 0 tasks.txt - > whole
+{ head -n 27 trace.txt; printf '95 swi'; } | expect_exit 0 tasks.txt - > out
+diff whole out
+grep -q '^whylate: -:28: the trace was cut short' err
+
 expect_exit 2 tasks.txt missing
 if [ -w /dev/full ]; then expect_exit 3 tasks.txt trace.txt > /dev/full; fi
 
