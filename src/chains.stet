@@ -47,6 +47,13 @@ pub spec fn is_circle(task: TaskId, links: [Link]) -> Bool {
   any i in 0..links.size { reached(task, links, i) == last_holder(task, links) }
 }
 
+// Whether the waits that `task` is behind come round in a circle, whoever has the processor.
+pub spec fn is_deadlocked(locks: Locks, task: TaskId, tick: Tick) -> Bool {
+  any links: List<Link> {
+    is_chain(locks, task, links, tick) and is_circle(task, links)
+  }
+}
+
 // A task waits for one lock, and a lock has one holder, so two chains from a task can't part ways.
 pub proof fn chains_agree(
   locks: Locks,
@@ -75,6 +82,11 @@ pub fn follow(locks: Locks, task: TaskId, owner: Owner, start: Tick, limit: Tick
     is_circle(task, result.links)
   } else {
     every tick in start..result.end { is_complete(locks, task, result.links, owner, tick) }
+  }
+
+  // No deadlock is shown as an ordinary wait.
+  claim every tick in start..result.end {
+    if is_deadlocked(locks, task, tick) { result.is_deadlock }
   }
 
   // It's never followed through the task that has the processor.
