@@ -96,6 +96,8 @@ lines can't be noticed, and reads as a shorter run. The task file needs no final
 - An activation is **queued** until the one before it finishes. If that finish wasn't recorded, the
   case says "queued until at least".
 - A task shows as **running** whenever it has the processor, so one that spins on a lock does too.
+- A chain that comes round in a circle is a **deadlock**, even if one of its holders is spinning.
+  Any other chain stops at a holder that has the processor.
 - Once a sleeping task has given up the processor, each of its open activations is **asleep**,
   whoever runs. Those ticks are waiting, and are never lost to less urgent work.
 - A chain that ends at such a task reads `needs bus, held by logger, which is asleep on flash`. Its
@@ -149,9 +151,9 @@ Proved of causes:
 
 - The cause that's given for a tick was true at that tick. Nobody is blamed for a tick in a gap.
 - In a chain, each task was waiting for the named lock, and the next task held it.
-- A chain is followed until it reaches a holder that no lock stops, or one that has the processor,
-  or comes round in a circle. Only a circle is called a deadlock. A holder that spins on another
-  lock has the processor, so the chain stops there, and a deadlock through it isn't shown.
+- A chain is found to be a deadlock exactly when it comes round in a circle, even if one of its
+  holders has the processor. Any other is followed until it reaches a holder that no lock stops, or
+  one that has the processor.
 - A tick is put down to a sleep only if that task was asleep then, on the thing that's named, and
   didn't have the processor. Outside a gap, every such tick shows as that sleep, both in the task's
   own cases and in a chain that ends at it.

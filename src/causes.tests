@@ -63,3 +63,9 @@ test "an activation may take no time, or all the time there is" {
   expect last_shares(high, "0 switch high; 0 release high 1; {Int.max_value()} finish high 1")
     == [(:running, Int.max_value())]
 }
+
+test "a task that spins in a deadlock is still running in its own case" {
+  trace = "0 release low 1; 0 switch low; 0 lock low a; 0 wait low a; 5 switch idle; 7 end"
+  expect last_shares(low, trace)
+    == [(:running, 5), (:deadlocked([Link { lock: a, holder: low }]), 2)]
+}

@@ -70,6 +70,34 @@ pub proof fn chains_agree(
   if count > 0 { chains_agree(locks, task, a, b, tick, count - 1) }
 }
 
+// A chain that shares its start with a circle never leaves that circle's tasks.
+proof fn stays_in_circle(
+  locks: Locks,
+  task: TaskId,
+  circle: [Link],
+  links: [Link],
+  tick: Tick,
+  count: Int,
+) {
+  require is_chain(locks, task, circle, tick), is_circle(task, circle)
+  require is_chain(locks, task, links, tick), 0 <= count <= links.size
+  claim any i in 0..circle.size { reached(task, circle, i) == reached(task, links, count) }
+
+  if count > 0 { stays_in_circle(locks, task, circle, links, tick, count - 1) }
+}
+
+// So a chain that reaches a task that no lock stops rules out a deadlock.
+proof fn has_no_circle(locks: Locks, task: TaskId, links: [Link], tick: Tick) {
+  require is_chain(locks, task, links, tick), blocker(locks, last_holder(task, links), tick) is none
+  claim not is_deadlocked(locks, task, tick)
+
+  prove every circle: List<Link> {
+    if is_chain(locks, task, circle, tick) and is_circle(task, circle) { false }
+  } by {
+    stays_in_circle(locks, task, circle, links, tick, links.size)
+  }
+}
+
 // Returns the chain that `task` is behind at `start`. `owner` has the processor until `limit`.
 pub fn follow(locks: Locks, task: TaskId, owner: Owner, start: Tick, limit: Tick) -> Chain {
   require start < limit
@@ -89,12 +117,13 @@ pub fn follow(locks: Locks, task: TaskId, owner: Owner, start: Tick, limit: Tick
     if is_deadlocked(locks, task, tick) { result.is_deadlock }
   }
 
-  // It's never followed through the task that has the processor.
-  claim every i in 0..result.links.size { owner != :task(reached(task, result.links, i)) }
+  // Only a deadlock is followed through the task that has the processor.
+  claim result.is_deadlock
+    or every i in 0..result.links.size { owner != :task(reached(task, result.links, i)) }
 
   spec task_ids = 1 << 32
   var links = List<Link>(), waiter = task, end = limit
-  while owner != :task(waiter) {
+  loop {
     invariant start < end <= limit and waiter == last_holder(task, links)
     invariant every tick in start..end { is_chain(locks, task, links, tick) }
 
@@ -116,5 +145,12 @@ pub fn follow(locks: Locks, task: TaskId, owner: Owner, start: Tick, limit: Tick
     waiter = holder
   }
 
+  prove every tick in start..end { not is_deadlocked(locks, task, tick) } by {
+    has_no_circle(locks, task, links, tick)
+  }
+
+  // With no circle, the chain stops at whoever has the processor.
+  if owner == :task(task) { links.clear() }
+  if links.find_where(link => owner == :task(link.holder)) is some(at) { links.truncate(at + 1) }
   Chain { links, is_deadlock: false, end }
 }

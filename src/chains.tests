@@ -39,3 +39,11 @@ test "a circle is a deadlock, whether or not the task is part of it" {
   expect chain_at("0 switch high; 0 lock high a; 0 wait high a; 0 switch idle", 0)
     == "a:high deadlock until 99"
 }
+
+test "a circle is a deadlock even if a holder in it, or on the way to it, has the processor" {
+  trace = "{two_links}; 7 wait low a; 8 switch mid; 9 timeout low a"
+  expect chain_at(trace, each(7, 8)) == "a:mid b:low a:mid deadlock until 9"
+  expect chain_at(trace, 9) == "a:mid until 99"
+  expect chain_at("{two_links}; 7 wait low b; 7 switch mid", 7)
+    == "a:mid b:low b:low deadlock until 99"
+}

@@ -37,8 +37,7 @@ pub fn account(machine: Machine, task: Int, job: Int) -> Account {
   }
 
   var chain: List<Int> = [task], needs = List<Text>()
-  while chain.last() != runner
-      and machine.wanted[chain[chain.size - 1]] is some(lock)
+  while machine.wanted[chain[chain.size - 1]] is some(lock)
       and machine.holder(lock) is some(holder) {
     needs.push("needs {lock_names[lock]}, held by {task_names[holder]}")
     if chain.has(holder) {
@@ -46,6 +45,12 @@ pub fn account(machine: Machine, task: Int, job: Int) -> Account {
     }
 
     chain.push(holder)
+  }
+
+  // With no circle, nobody beyond the runner is named.
+  if chain.find_where(each => runner == each) is some(at) {
+    chain.truncate(at + 1)
+    needs.truncate(at)
   }
 
   if needs.is_empty() { return account_when_ready(machine, task) }
