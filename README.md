@@ -165,8 +165,8 @@ that behind a sleeping holder, only that holder's urgency counts.
 
 - An episode lies in one activation's turn, with no tick in a gap and none that the task ran or
   slept in. A task's episodes never overlap.
-- An episode starts and ends with less urgent work, and its loss is at most the ticks that went to
-  such work in it.
+- An episode starts and ends with less urgent work. Its loss is exactly the ticks in it that went to
+  such work, less those in which the task was behind a deadlock.
 - Each tick of a turn that went to less urgent work is in an episode, and counts toward its loss,
   unless the task was asleep or behind a deadlock.
 - Episodes are ranked by the ticks lost.
@@ -195,8 +195,7 @@ The rest is only tested:
 - Which gaps come before each activation's first line, and whether a gap opens the trace. So it's
   only tested that a miss in any other gap stops a pass.
 - Which other lines are refused, and the line number that's given.
-- That one delay isn't split into several episodes, and that ticks which are shown as a deadlock are
-  left out of a loss.
+- That one delay isn't split into several episodes.
 - The table of sleeps with a lock held.
 - Which tasks `--check` looks at, the counts in its lines, and that the command exits with the code
   that was worked out.

@@ -1,6 +1,6 @@
 // Why an activation was, or wasn't, running at each of its ticks.
 import ./activations { Activation }
-import ./chains { Link, is_chain, is_circle, is_complete, last_holder, reached }
+import ./chains { Link, is_chain, is_circle, is_complete, is_deadlocked, last_holder, reached }
 import ./locks { LockId }
 import ./processor { InterruptId, Owner, count_stretch, ticks_owned }
 import ./replay { Recording }
@@ -44,6 +44,7 @@ pub spec fn is_true_of(recording: Recording, task: TaskId, cause: Cause, tick: T
       and not chain.is_empty()
       and is_chain(recording.locks, task, chain, tick)
       and is_complete(recording.locks, task, chain, owner, tick)
+      and not is_deadlocked(recording.locks, task, tick)
       and (owner == :task(last_holder(task, chain))
         or recording.sleeps.at(last_holder(task, chain), tick) is none)
       and owner == meanwhile
@@ -53,6 +54,7 @@ pub spec fn is_true_of(recording: Recording, task: TaskId, cause: Cause, tick: T
       and not chain.is_empty()
       and is_chain(recording.locks, task, chain, tick)
       and is_complete(recording.locks, task, chain, owner, tick)
+      and not is_deadlocked(recording.locks, task, tick)
       and recording.sleeps.at(last_holder(task, chain), tick) == on
       and every i in 0..=chain.size { owner != :task(reached(task, chain, i)) }
       and owner != :gap

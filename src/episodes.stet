@@ -1,7 +1,7 @@
 // Finds the episodes in which less urgent work delayed more urgent work.
 import ./activations { Activation }
 import ./causes { Cause, is_less_urgent, is_true_of }
-import ./chains { last_holder }
+import ./chains { is_deadlocked, last_holder }
 import ./replay { Recording }
 import ./syntax { Tick }
 import ./task_set { TaskId }
@@ -43,21 +43,13 @@ spec fn is_less_urgent_work(recording: Recording, task: TaskId, tick: Int) -> Bo
   }
 }
 
-// Counts the ticks in `start..end` that went to work less urgent than `task`.
-spec fn less_urgent_ticks(recording: Recording, task: TaskId, start: Int, end: Int) -> Int {
-  decreases max(0, end - start)
-
-  if end <= start { return 0 }
-  less_urgent_ticks(recording, task, start, end - 1)
-    + Int(is_less_urgent_work(recording, task, end - 1))
-}
-
 // Whether `tick` went to less urgent work, and `task` was neither asleep nor behind a circle of
 // waits.
 spec fn is_lost(recording: Recording, task: TaskId, tick: Int) -> Bool {
-  is_less_urgent_work(recording, task, tick) and every cause: Cause {
-    if cause is :deadlocked(_) | :asleep(_) { not is_true_of(recording, task, cause, tick) }
-  }
+  0 <= tick <= Int.max_value()
+    and is_less_urgent_work(recording, task, tick)
+    and recording.sleeps.at(task, tick) is none
+    and not is_deadlocked(recording.locks, task, tick)
 }
 
 spec fn lost_ticks(recording: Recording, task: TaskId, start: Int, end: Int) -> Int {
@@ -93,8 +85,8 @@ spec fn is_real(
   episode.task == task
     and episode.activation == activation.number
     and activation.turn <= start < end <= activation.end
-    and 0 < delay <= less_urgent_ticks(recording, task, start, end)
-    and delay >= lost_ticks(recording, task, start, end)
+    and delay > 0
+    and delay == lost_ticks(recording, task, start, end)
     and is_less_urgent_work(recording, task, start)
     and is_less_urgent_work(recording, task, end - 1)
     and is_waiting(recording, task, start, end)
@@ -118,11 +110,10 @@ spec fn are_in_order(episodes: [Episode], tick: Int) -> Bool {
 // Whether a less urgent task is running in place of `task`, or sleeping at the end of its chain.
 // Asleep or in a deadlock, `task` couldn't run anyway.
 pub fn is_inversion(recording: Recording, task: TaskId, cause: Cause) -> Bool {
-  // No tick is called an inversion unless it went to less urgent work.
+  // No tick is called an inversion unless it went to less urgent work, outside a sleep or a
+  // deadlock.
   claim every tick: Tick {
-    if result and is_true_of(recording, task, cause, tick) {
-      is_less_urgent_work(recording, task, tick)
-    }
+    if result and is_true_of(recording, task, cause, tick) { is_lost(recording, task, tick) }
   }
 
   // Any tick that did is an inversion, except in a sleep or a deadlock.
@@ -262,20 +253,13 @@ fn add_episodes(
   if current is some(episode) { episodes.push(episode) }
 }
 
-// What the ticks in `from..to` can add to the two counts that bound an episode's delay.
+// What the ticks in `from..to` add to an episode's delay.
 proof fn count_more(recording: Recording, task: TaskId, start: Tick, from: Tick, to: Tick) {
   require start <= from <= to
 
   spec lost = lost_ticks(recording, task, start, to) - lost_ticks(recording, task, start, from)
-  claim lost <= to - from
   claim if every tick in from..to { not is_lost(recording, task, tick) } { lost == 0 }
-
-  spec ran =
-    less_urgent_ticks(recording, task, start, to) - less_urgent_ticks(recording, task, start, from)
-  claim ran >= 0
-  claim if every tick in from..to { is_less_urgent_work(recording, task, tick) } {
-    ran == to - from
-  }
+  claim if every tick in from..to { is_lost(recording, task, tick) } { lost == to - from }
 
   if from < to { count_more(recording, task, start, from, to - 1) }
 }
