@@ -172,3 +172,21 @@ test "a deadlock in which a task spins is a deadlock, and not a loss" with scena
 
     """)
 }
+
+test "a name with a # in it is refused, and isn't merged with another" with scenarios {
+  trace = """
+    0 switch low # boot
+    0 lock low uart#1
+    0 sleep low dma
+    5 wake low
+    5 unlock low uart#1
+    5 lock low uart#2
+    5 sleep low dma
+    8 wake low
+
+    """
+
+  outcome = run_on(two_tasks, trace)
+  expect outcome.exit_code == 1 and outcome.stdout == ""
+  expect outcome.stderr.starts_with("whylate: trace.txt:2: 'uart#1' isn't a name")
+}
