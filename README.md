@@ -55,7 +55,8 @@ before 4. With `--task`, only that task is printed and checked. `--worst` and `-
 effect, and `--list` or `--activation` is a bad option.
 
 ## The input
-In both files, `#` starts a comment. Names are made of ASCII letters, digits and `_-./`. The task
+In both files, `#` starts a comment at the start of a line, or after a space or a tab. Elsewhere it's
+part of a word. Names are made of ASCII letters, digits and `_-./`, so `uart#1` is refused. The task
 file has a line for each task. A higher priority is more urgent, and a deadline counts from the
 release.
 

@@ -22,6 +22,8 @@ test "a bad line is refused" {
     "nav priority high deadline 5",
     "nav priority 2 deadline -5",
     "n,v priority 2 deadline 5",
+    "nav#1 priority 2 deadline 5",
+    "nav priority 2 deadline 5#0",
   )
 
   expect set.add_line(line) fails BadLine { .. }
