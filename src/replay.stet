@@ -308,6 +308,10 @@ fn Replay.apply_lock_call(edit self, call: LockCall, task: TaskId, lock: LockId)
 fn Replay.apply_in_gap(edit self, start: Tick, event: Event) {
   proved require @gap_start() == start
   claim @gap_starts() == (old self).gap_starts()
+  claim if succeeds {
+    @gaps.ends() == (old @gaps).ends() + if event is :resume(_) | :end { [@now] } else { [] }
+  }
+
   claim if succeeds { adds_marks(old @ledgers.items, @ledgers.items, @now, event) }
   claim if succeeds { updates_sleeps(old @sleeps, @sleeps, @now, event) }
 
