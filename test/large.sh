@@ -64,6 +64,11 @@ awk 'BEGIN {
 "$PROGRAM" tasks chain > out
 grep -q '101  100.0%  needs l198, held by t198, .*, which needs l0, held by t0; t0 ran$' out
 
+# Then the first of them spins on the last one's lock.
+{ grep -v ' end$' chain; echo '250 wait t0 l199'; echo '300 end'; } > circle
+"$PROGRAM" tasks circle > out
+grep -q '50  49.5%  needs l198, held by t198, .*, which needs l199, held by t199; deadlock$' out
+
 # In every period, log sleeps with the lock that loop needs, and nothing runs meanwhile.
 printf 'loop priority 2 deadline 10\nlog priority 1 deadline 10\n' > tasks
 awk 'BEGIN {
