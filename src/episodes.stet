@@ -240,7 +240,6 @@ fn add_episodes(
     if is_inversion(recording, task, step.cause) {
       so_far = current
         else Episode { task, activation: activation.number, start: tick, end: tick, delay: 0 }
-      proof count_more(recording, task, so_far.start, so_far.end, tick)
       proof count_more(recording, task, so_far.start, tick, step.end)
       current = Episode { ..so_far, end: step.end, delay: so_far.delay + (step.end - tick) }
     } else if step.cause is :running | :asleep(_) | :gap and current.take() is some(episode) {
