@@ -64,7 +64,7 @@ None.
   are counted, but not the unseen ones.
 - Whether a gap lies between two `release` lines goes by the order of the lines, even on one tick.
 - An `end` is read even if it's the last line and lacks its newline, and so is any line after an
-  `end`. Either is refused if it contradicts the lines before it.
+  `end`. Either is refused as it would be with its newline.
 - If a trace is cut short before it has any event, the warning comes first, and then the refusal.
 - Of an option other than `--task` that's given twice, the last counts.
 - Ticks, priorities, deadlines and activation numbers are from 0 to 2^63 - 1, and don't wrap around.

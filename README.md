@@ -43,12 +43,12 @@ touched or hid one, the task is UNKNOWN. An activation that's still open when th
 counted, unless it's already late. `worst` is the longest response of those counted, and the earliest
 of equal ones.
 
-A task that would otherwise pass, or have nothing to check, is also UNKNOWN if a gap may hide a miss,
-and its line gives the start of the earliest such gap. That's one that hides the release of one of
-the task's recorded activations, or that doesn't lie between two of its `release` lines. A gap that's
-the trace's first event, and has its `resume`, needn't lie between two, so a recording that joins a
-running system can pass. With no such gap, the task gets `UNKNOWN, the trace was cut short` if the
-trace stops within a line.
+A task that would otherwise pass, or have nothing to check, is also UNKNOWN if a gap may hide a
+miss, and its line gives the start of the earliest such gap. That's one that hides the release of
+one of the task's recorded activations, or that doesn't lie between two of its `release` lines. A
+gap that's the trace's first event, and has its `resume`, needn't lie between two, so a recording
+that joins a running system can pass. With no such gap, the task gets `UNKNOWN, the trace was cut
+short` if the trace stops within a line.
 
 It exits with 4 if any line says FAIL or UNKNOWN, and otherwise with 0. Exit codes 1, 2 and 3 come
 before 4. With `--task`, only that task is printed and checked. `--worst` and `--episodes` have no
@@ -184,7 +184,8 @@ Proved of `--check`:
   `--check`, it's 0.
 
 A pass doesn't prove that no deadline was missed on the bench. A miss can hide in a gap that opens
-the trace. A trace with no activations and no other gap passes.
+the trace, or after a cut that falls between two lines. A trace with no activations passes, unless
+it has another gap or was cut short.
 
 The rest is only tested:
 
@@ -218,6 +219,7 @@ however odd, to look for that.
 A trace of 10 million events from 30 busy tasks that contend for 200 locks took about 17 seconds and
 360 MB. The replay's memory is in proportion to the trace. The time is roughly the events times the
 tasks that wait through them, and more where hundreds of locks are in one chain or held by one task.
+A chain is walked to its end even past a holder that spins, to see whether it's a circle.
 Each sleep is added up once for every lock that's held in it, so a task that leaks a lock and then
 sleeps, 20,000 times over, takes a second, and four times as long for twice as many. Their table
 takes about 500 bytes of memory for each row.
