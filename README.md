@@ -27,7 +27,7 @@ To see more cases, one activation's timeline, or every activation as CSV:
 
 It exits with 0 after any report, even one with missed deadlines, with 1 for a bad line in either
 file, with 2 for a bad option or a file that can't be read, and with 3 if output was lost. Giving
-`--task` twice is a bad option.
+`--task` twice is a bad option. Of any other option that's given twice, the last counts.
 
 ## A pass or fail for a script
 `--check` prints a line for each task in place of the report, most urgent first:
@@ -49,6 +49,8 @@ one of the task's recorded activations, or that doesn't lie between two of its `
 gap that's the trace's first event, and has its `resume`, needn't lie between two, so a recording
 that joins a running system can pass. With no such gap, the task gets `UNKNOWN, the trace was cut
 short` if the trace stops within a line.
+
+A recording that joins in the middle of an activation can't pass for that task.
 
 It exits with 4 if any line says FAIL or UNKNOWN, and otherwise with 0. Exit codes 1, 2 and 3 come
 before 4. With `--task`, only that task is printed and checked. `--worst` and `--episodes` have no
@@ -86,7 +88,10 @@ In a trace with no `end` event, a last line that lacks its newline isn't read, e
 whole. Unless it's blank or only a comment, the trace was cut short, as when the writer of a pipe
 dies. A warning on standard error gives the file and the line, and the answer comes from the lines
 before it. So a handwritten trace needs its final newline, or an `end`. A cut that falls between two
-lines can't be noticed, and reads as a shorter run. The task file needs no final newline.
+lines can't be noticed, and reads as a shorter run. The task file needs no final newline. An `end`,
+or a line after one, is read and may be refused, with or without its newline.
+
+Lines end in LF or CR LF. A lone CR doesn't end a line, so a comment before it hides what follows.
 
 ## Reading the output
 - **met**: the release and finish were recorded, within the deadline, and no gap touches them or
@@ -104,8 +109,8 @@ lines can't be noticed, and reads as a shorter run. The task file needs no final
 - A chain that ends at such a task reads `needs bus, held by logger, which is asleep on flash`. Its
   ticks are lost to less urgent work if that holder is less urgent, whoever ran, or if nothing did.
 - An **episode** runs from the first tick that a task loses to a less urgent one, to the last such
-  tick before it next runs or sleeps. Its table shows everything that the task waited for in that
-  time.
+  tick before it next runs or sleeps, a gap takes a tick, or the activation ends. It belongs to the
+  task's oldest open activation. Its table shows everything that the task waited for in that time.
 - If any task slept with a lock held, the report ends with **sleeps with a lock held**, even if
   nobody waited. It has a row for each task, lock and thing slept on. `from` is where the longest
   sleep starts, and that has a `+` unless both its `sleep` and its `wake` were recorded. `--task`
@@ -225,3 +230,5 @@ sleeps, 20,000 times over, takes a second, and four times as long for twice as m
 takes about 500 bytes of memory for each row.
 Each case that's explained is read through separately, so to see all the activations of a task that
 has fallen thousands behind, use `--list` and not a huge `--worst`.
+A report can be huge if a task leaks locks: 4 GB for 20,000. A timeline through 10 million events
+took 2.9 GB of memory.
