@@ -1,12 +1,7 @@
 // The owner's examples of --check, and its other exit codes, run through the real main.
-import server/scenarios { CommandResult }
-import ./sleep_examples { printed, run_on }
-
-const tasks = """
-  logger priority 1 deadline 400
-  pitch priority 30 deadline 40
-  nav priority 20 deadline 120
-  """
+import server/scenarios
+import ./command/harness { not_passed, printed, run_on, stopped }
+import ./command/samples { logger_pitch_nav }
 
 const late_pitch = """
   0 release pitch 1
@@ -47,10 +42,8 @@ const left_open = """
   50 switch pitch
   """
 
-pub fn not_passed(stdout: Str) -> CommandResult { CommandResult { exit_code: 4, stdout } }
-
 test "--check prints a line for each task, and exits with 4 if one missed" with scenarios {
-  expect run_on(tasks, late_pitch, "--check") == not_passed("""
+  expect run_on(logger_pitch_nav, late_pitch, "--check") == not_passed("""
     pitch: FAIL, 2 of 3 missed the deadline of 40, worst 60 (#2)
     nav: PASS, 1 of 1 met the deadline of 120, worst 100 (#1)
     logger: no activations to check
@@ -89,7 +82,7 @@ test "--check exits with 0 if all met, and ignores --worst and --episodes" with 
 }
 
 test "--check leaves out what's open at the end and not yet late" with scenarios {
-  expect run_on(tasks, "{left_open}\n90 end\n", "--check") == printed("""
+  expect run_on(logger_pitch_nav, "{left_open}\n90 end\n", "--check") == printed("""
     pitch: PASS, 1 of 1 met the deadline of 40, worst 12 (#1)
     nav: no activations to check
     logger: no activations to check
@@ -98,7 +91,7 @@ test "--check leaves out what's open at the end and not yet late" with scenarios
 }
 
 test "--check fails what's open at the end and already late" with scenarios {
-  expect run_on(tasks, "{left_open}\n91 end\n", "--check") == not_passed("""
+  expect run_on(logger_pitch_nav, "{left_open}\n91 end\n", "--check") == not_passed("""
     pitch: FAIL, 1 of 2 missed the deadline of 40, worst 41+ (#2)
     nav: no activations to check
     logger: no activations to check
@@ -107,29 +100,27 @@ test "--check fails what's open at the end and already late" with scenarios {
 }
 
 test "with --task, only that task is printed and decides the exit code" with scenarios {
-  expect run_on(tasks, late_pitch, "--check --task nav")
+  expect run_on(logger_pitch_nav, late_pitch, "--check --task nav")
     == printed("nav: PASS, 1 of 1 met the deadline of 120, worst 100 (#1)\n")
-  expect run_on(tasks, late_pitch, "--check --task pitch")
+  expect run_on(logger_pitch_nav, late_pitch, "--check --task pitch")
     == not_passed("pitch: FAIL, 2 of 3 missed the deadline of 40, worst 60 (#2)\n")
 }
 
 test "--check can't be used with --list or --activation" with scenarios {
   other = each("--list", "--activation 1", "--task pitch --activation 1")
-  outcome = run_on(tasks, late_pitch, "--check {other}")
+  outcome = run_on(logger_pitch_nav, late_pitch, "--check {other}")
   expect outcome.exit_code == 2 and outcome.stdout == ""
   expect outcome.stderr.contains("--check and --")
 }
 
 test "a bad line comes before a missed deadline" with scenarios {
   trace = "0 release pitch 1\n0 switch pitch\n60 finish pitch 1\n61 finish pitch 2\n"
-  expect run_on(tasks, trace, "--check") == CommandResult {
-    exit_code: 1,
-    stderr: "whylate: trace.txt:4: pitch has no open activation\n",
-  }
+  expect run_on(logger_pitch_nav, trace, "--check")
+    == stopped(1, "trace.txt:4: pitch has no open activation")
 }
 
 test "without --check, a missed deadline still exits with 0" with scenarios {
-  expect run_on(tasks, "{left_open}\n91 end\n", "--list --task pitch") == printed("""
+  expect run_on(logger_pitch_nav, "{left_open}\n91 end\n", "--list --task pitch") == printed("""
     task,activation,verdict,release,end,response,whole,running,earlier_activation,preempted,interrupted,blocked,passed_over,idle,gap,asleep
     pitch,1,met,0,12,12,true,12,0,0,0,0,0,0,0,0
     pitch,2,missed,50,91,41,false,41,0,0,0,0,0,0,0,0
@@ -139,13 +130,13 @@ test "without --check, a missed deadline still exits with 0" with scenarios {
 
 test "--check exits with 4 if a gap may hide a miss in a checked task" with scenarios {
   trace = "{left_open}\n55 gap\n100 state open nav 1\n100 resume nav\n"
-  expect run_on(tasks, trace, "--check") == not_passed("""
+  expect run_on(logger_pitch_nav, trace, "--check") == not_passed("""
     pitch: UNKNOWN, 1 met the deadline of 40, 1 unknown, 0 unseen, worst 12 (#1)
     nav: UNKNOWN, the gap at 55 may hide a miss
     logger: UNKNOWN, the gap at 55 may hide a miss
 
     """)
 
-  expect run_on(tasks, "{trace}101 release nav 2\n", "--check --task nav")
+  expect run_on(logger_pitch_nav, "{trace}101 release nav 2\n", "--check --task nav")
     == printed("nav: no activations to check\n")
 }

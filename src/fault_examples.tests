@@ -1,10 +1,7 @@
 // The owner's examples of traces and options that could mislead, run through the real main.
 import server/scenarios { CommandResult }
-import ./check_examples { not_passed }
-import ./sleep_examples { printed, run_on }
-
-const two_tasks = "high priority 3 deadline 10\nlow priority 1 deadline 1000\n"
-const three_tasks = "{two_tasks}mid priority 2 deadline 50\n"
+import ./command/harness { not_passed, printed, run_on }
+import ./command/samples { high_low, high_low_mid }
 
 test "no task passes if the recorder died, and one that missed still fails" with scenarios {
   trace = """
@@ -20,7 +17,7 @@ test "no task passes if the recorder died, and one that missed still fails" with
 
     """
 
-  expect run_on(three_tasks, trace, "--check") == not_passed("""
+  expect run_on(high_low_mid, trace, "--check") == not_passed("""
     high: UNKNOWN, the gap at 66 may hide a miss
     mid: FAIL, 1 of 1 missed the deadline of 50, worst 60 (#1)
     low: UNKNOWN, the gap at 66 may hide a miss
@@ -54,7 +51,7 @@ test "each task is told of the earliest gap that may hide a miss of its own" wit
 
     """
 
-  expect run_on(three_tasks, trace, "--check") == not_passed("""
+  expect run_on(high_low_mid, trace, "--check") == not_passed("""
     high: UNKNOWN, the gap at 50 may hide a miss
     mid: UNKNOWN, the gap at 20 may hide a miss
     low: PASS, 1 of 1 met the deadline of 1000, worst 8 (#1)
@@ -80,14 +77,14 @@ test "a run may join a running system, and neither file needs a newline after an
     540 end
     """
 
-  expect run_on(two_tasks.trim_end(), trace, "--check --task high")
+  expect run_on(high_low.trim_end(), trace, "--check --task high")
     == printed("high: PASS, 2 of 2 met the deadline of 10, worst 7 (#8)\n")
 }
 
 const late_high = "0 release high 1\n0 switch high\n20 finish high 1\n"
 
 test "a second --task is a bad option" with scenarios {
-  outcome = run_on(two_tasks, late_high, "--check --task high --task low")
+  outcome = run_on(high_low, late_high, "--check --task high --task low")
   expect outcome.exit_code == 2 and outcome.stdout == "" and outcome.stderr.contains("--task")
 }
 
@@ -96,7 +93,7 @@ fn cut_short_at(line_number: Int) -> Text {
 }
 
 test "a trace that's cut short in a line is answered from the lines before it" with scenarios {
-  expect run_on(two_tasks, "{late_high}21 rel", "--list") == CommandResult {
+  expect run_on(high_low, "{late_high}21 rel", "--list") == CommandResult {
     stdout: """
       task,activation,verdict,release,end,response,whole,running,earlier_activation,preempted,interrupted,blocked,passed_over,idle,gap,asleep
       high,1,missed,0,20,20,true,20,0,0,0,0,0,0,0,0
@@ -108,7 +105,7 @@ test "a trace that's cut short in a line is answered from the lines before it" w
 
 test "a number that's cut short doesn't make up a miss" with scenarios {
   trace = "0 release high 1\n0 switch high\n2 gap\n111 state open high 1"
-  expect run_on(two_tasks, trace, "--check") == CommandResult {
+  expect run_on(high_low, trace, "--check") == CommandResult {
     exit_code: 4,
     stdout: """
       high: UNKNOWN, 0 met the deadline of 10, 1 unknown, 0 unseen, worst 2+ (#1)
@@ -122,7 +119,7 @@ test "a number that's cut short doesn't make up a miss" with scenarios {
 test "a last line with no newline isn't read even if it looks whole, and no task passes"
     with scenarios {
   trace = "0 release high 1\n0 switch high\n5 finish high 1\n20 release high 2\n40 finish high 2"
-  expect run_on(two_tasks, trace, "--check") == CommandResult {
+  expect run_on(high_low, trace, "--check") == CommandResult {
     exit_code: 4,
     stdout: "high: UNKNOWN, the trace was cut short\nlow: UNKNOWN, the trace was cut short\n",
     stderr: cut_short_at(5),
@@ -143,7 +140,7 @@ test "a deadlock in which a task spins is a deadlock, and not a loss" with scena
 
     """
 
-  expect run_on(two_tasks, trace, "--task high") == printed("""
+  expect run_on(high_low, trace, "--task high") == printed("""
     PROCESSOR TIME
     100 ticks, from 0 to 100, with 0 gaps
        1   1.0%  task high
@@ -186,7 +183,7 @@ test "a name with a # in it is refused, and isn't merged with another" with scen
 
     """
 
-  outcome = run_on(two_tasks, trace)
+  outcome = run_on(high_low, trace)
   expect outcome.exit_code == 1 and outcome.stdout == ""
   expect outcome.stderr.starts_with("whylate: trace.txt:2: 'uart#1' isn't a name")
 }

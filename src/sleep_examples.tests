@@ -1,26 +1,7 @@
 // The owner's examples of sleeping tasks, run through the real main.
-import server/scenarios { CommandResult, run_command, write_file }
-import ./main as command
-
-const two_tasks = "pitch priority 30 deadline 40\nlogger priority 1 deadline 400\n"
-const three_tasks = """
-  pitch priority 30 deadline 40
-  nav priority 20 deadline 120
-  logger priority 1 deadline 400
-  """
-
-pub fn run_on(tasks: Str, trace: Str, options: Str = "") -> CommandResult {
-  var outcome = CommandResult {}
-  scenarios.run(command.main, autostart: false, () => {
-    write_file("tasks.txt", tasks)
-    write_file("trace.txt", trace)
-    outcome = run_command("tasks.txt trace.txt {options}")
-  })
-
-  outcome
-}
-
-pub fn printed(stdout: Str) -> CommandResult { CommandResult { stdout } }
+import server/scenarios
+import ./command/harness { printed, run_on, stopped }
+import ./command/samples { pitch_logger, pitch_nav_logger }
 
 test "a task's own sleep isn't blamed on what ran meanwhile" with scenarios {
   trace = """
@@ -39,7 +20,7 @@ test "a task's own sleep isn't blamed on what ran meanwhile" with scenarios {
 
     """
 
-  expect run_on(two_tasks, trace) == printed("""
+  expect run_on(pitch_logger, trace) == printed("""
     PROCESSOR TIME
     20 ticks, from 0 to 20, with 0 gaps
        7  35.0%  task pitch
@@ -97,7 +78,7 @@ test "the CSV gives a sleep to each open activation, queued or not" with scenari
 
     """
 
-  expect run_on(two_tasks, trace, "--list") == printed("""
+  expect run_on(pitch_logger, trace, "--list") == printed("""
     task,activation,verdict,release,end,response,whole,running,earlier_activation,preempted,interrupted,blocked,passed_over,idle,gap,asleep
     pitch,1,missed,5,54,49,true,5,0,0,0,0,1,0,0,43
     pitch,2,met,45,60,15,true,6,3,0,0,0,1,0,0,5
@@ -117,8 +98,7 @@ test "a switch to a sleeper is refused, even after a release" with scenarios {
 
     """
 
-  expect run_on(two_tasks, trace)
-    == CommandResult { exit_code: 1, stderr: "whylate: trace.txt:6: pitch is asleep on dma\n" }
+  expect run_on(pitch_logger, trace) == stopped(1, "trace.txt:6: pitch is asleep on dma")
 }
 
 test "a task can't be stated both to sleep and to wait" with scenarios {
@@ -131,8 +111,7 @@ test "a task can't be stated both to sleep and to wait" with scenarios {
     9 end
     """
 
-  expect run_on(two_tasks, trace)
-    == CommandResult { exit_code: 1, stderr: "whylate: trace.txt:4: pitch is asleep on dma\n" }
+  expect run_on(pitch_logger, trace) == stopped(1, "trace.txt:4: pitch is asleep on dma")
 }
 
 test "a timeline shows when a chain ends at a sleeper" with scenarios {
@@ -166,7 +145,7 @@ test "a timeline shows when a chain ends at a sleeper" with scenarios {
 
     """
 
-  expect run_on(three_tasks, trace, "--task pitch --activation 1") == printed("""
+  expect run_on(pitch_nav_logger, trace, "--task pitch --activation 1") == printed("""
     pitch #1: met its deadline of 40, with 20 to spare
       released at 3, finished at 23
       response 20 = 4 running + 16 waiting
@@ -215,7 +194,7 @@ test "a less urgent holder that sleeps causes an episode, even on an idle proces
 
     """
 
-  expect run_on(two_tasks, trace, "--worst 0") == printed("""
+  expect run_on(pitch_logger, trace, "--worst 0") == printed("""
     PROCESSOR TIME
     52 ticks, from 0 to 52, with 0 gaps
       12  23.1%  task pitch
@@ -268,7 +247,7 @@ test "a more urgent holder that sleeps causes no episode, and has a row for each
 
     """
 
-  expect run_on(three_tasks, trace) == printed("""
+  expect run_on(pitch_nav_logger, trace) == printed("""
     PROCESSOR TIME
     20 ticks, from 0 to 20, with 0 gaps
        4  20.0%  task pitch
@@ -332,7 +311,7 @@ test "a sleep that a gap interrupts counts twice, and its length is a lower boun
 
     """
 
-  expect run_on(two_tasks, trace, "--task logger") == printed("""
+  expect run_on(pitch_logger, trace, "--task logger") == printed("""
     PROCESSOR TIME
     20 ticks, from 0 to 20, with 1 gap
        0   0.0%  task pitch
