@@ -3,7 +3,7 @@ import server/scenarios { CommandResult, run_command }
 import ../main as whylate
 
 // Runs the command on a new machine that has just these files.
-pub fn run(arguments: Str, files: [(Str, [u8])], input: [u8] = []) -> CommandResult {
+pub fn run_with_files(arguments: Str, files: [(Str, [u8])], input: [u8] = []) -> CommandResult {
   var outcome = CommandResult {}
   scenarios.run(whylate.main, autostart: false, files: files, () => {
     outcome = run_command(arguments, input: input)
@@ -14,7 +14,12 @@ pub fn run(arguments: Str, files: [(Str, [u8])], input: [u8] = []) -> CommandRes
 
 // The files are called tasks.txt and trace.txt.
 pub fn run_on(tasks: [u8], trace: [u8], options: Str = "") -> CommandResult {
-  run("tasks.txt trace.txt {options}", [("tasks.txt", tasks), ("trace.txt", trace)])
+  run_with_files("tasks.txt trace.txt {options}", [("tasks.txt", tasks), ("trace.txt", trace)])
+}
+
+// Like `run_on`, with the trace on standard input.
+pub fn run_piped(tasks: [u8], trace: [u8], options: Str = "") -> CommandResult {
+  run_with_files("tasks.txt - {options}", [("tasks.txt", tasks)], input: trace)
 }
 
 pub fn printed(stdout: Str) -> CommandResult { CommandResult { stdout } }

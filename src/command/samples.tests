@@ -1,7 +1,9 @@
 // The files that the command's tests share. A task file is named for its tasks, in its own order.
 pub const example_tasks: [u8] = embed "../../example/tasks.txt"
 pub const example_trace: [u8] = embed "../../example/trace.txt"
+pub const example_report: [u8] = embed "../../example/report.txt"
 
+pub const log_pitch = "log priority 1 deadline 900\npitch priority 30 deadline 40\n"
 pub const high_low = "high priority 3 deadline 10\nlow priority 1 deadline 1000\n"
 pub const high_low_mid = "{high_low}mid priority 2 deadline 50\n"
 pub const pitch_logger = "pitch priority 30 deadline 40\nlogger priority 1 deadline 400\n"
