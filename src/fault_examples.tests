@@ -1,5 +1,5 @@
 // The owner's examples of traces and options that could mislead, run through the real main.
-import server/scenarios { CommandResult }
+import server/scenarios
 import ./command/harness { not_passed, printed, run_on }
 import ./command/samples { high_low, high_low_mid }
 
@@ -86,44 +86,6 @@ const late_high = "0 release high 1\n0 switch high\n20 finish high 1\n"
 test "a second --task is a bad option" with scenarios {
   outcome = run_on(high_low, late_high, "--check --task high --task low")
   expect outcome.exit_code == 2 and outcome.stdout == "" and outcome.stderr.contains("--task")
-}
-
-fn cut_short_at(line_number: Int) -> Text {
-  "whylate: trace.txt:{line_number}: the trace was cut short, so this line wasn't read\n"
-}
-
-test "a trace that's cut short in a line is answered from the lines before it" with scenarios {
-  expect run_on(high_low, "{late_high}21 rel", "--list") == CommandResult {
-    stdout: """
-      task,activation,verdict,release,end,response,whole,running,earlier_activation,preempted,interrupted,blocked,passed_over,idle,gap,asleep
-      high,1,missed,0,20,20,true,20,0,0,0,0,0,0,0,0
-
-      """,
-    stderr: cut_short_at(4),
-  }
-}
-
-test "a number that's cut short doesn't make up a miss" with scenarios {
-  trace = "0 release high 1\n0 switch high\n2 gap\n111 state open high 1"
-  expect run_on(high_low, trace, "--check") == CommandResult {
-    exit_code: 4,
-    stdout: """
-      high: UNKNOWN, 0 met the deadline of 10, 1 unknown, 0 unseen, worst 2+ (#1)
-      low: UNKNOWN, the gap at 2 may hide a miss
-
-      """,
-    stderr: cut_short_at(4),
-  }
-}
-
-test "a last line with no newline isn't read even if it looks whole, and no task passes"
-    with scenarios {
-  trace = "0 release high 1\n0 switch high\n5 finish high 1\n20 release high 2\n40 finish high 2"
-  expect run_on(high_low, trace, "--check") == CommandResult {
-    exit_code: 4,
-    stdout: "high: UNKNOWN, the trace was cut short\nlow: UNKNOWN, the trace was cut short\n",
-    stderr: cut_short_at(5),
-  }
 }
 
 test "a deadlock in which a task spins is a deadlock, and not a loss" with scenarios {

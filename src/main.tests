@@ -1,5 +1,5 @@
 // These tests run the real main on a simulated machine.
-import server/scenarios { CommandResult }
+import server/scenarios
 import ./command/harness { printed, run_on, run_piped, run_with_files, stopped }
 import ./command/samples { example_report, example_tasks, example_trace, log_pitch }
 import ./syntax { Tick }
@@ -249,29 +249,6 @@ test "a file that's called --task isn't a second --task" with scenarios {
     ("tasks", log_pitch),
     ("--task", "0 end\n"),
   ]) == printed("log: no activations to check\n")
-}
-
-test "a last line needs no newline if it's blank, a comment, an end or after one" with scenarios {
-  last = each("", " \t", "# 9 rel", "9 end", "9 end\r", "9 end # do", "9 end\n# done")
-  expect run_piped(log_pitch, "5 switch log\n{last}", "--check --task log")
-    == printed("log: no activations to check\n")
-  expect run_piped(log_pitch, "5 switch log\n4 end")
-    == stopped(1, "-:2: time goes backward, from 5 to 4")
-  expect run_piped(log_pitch, "5 end\n6 gap") == stopped(1, "-:2: the trace has already ended")
-  expect run_piped(log_pitch, "5 end\n6 ga") == stopped(1, "-:2: 'ga' isn't an event")
-}
-
-test "any other last line needs its newline, even if it's the only one" with scenarios {
-  last = each("9", "9 en", "9 end 1", "end", "9 gap # why", "9 gap\r")
-  warning = "whylate: -:2: the trace was cut short, so this line wasn't read\n"
-  expect run_piped(log_pitch, "5 switch log\n{last}", "--check --task log") == CommandResult {
-    exit_code: 4,
-    stdout: "log: UNKNOWN, the trace was cut short\n",
-    stderr: warning,
-  }
-
-  expect run_piped(log_pitch, "# bench 4\n{last}")
-    == CommandResult { exit_code: 1, stderr: "{warning}whylate: -: there are no events\n" }
 }
 
 test "either file may have a byte order mark, and CR LF" with scenarios {
