@@ -153,21 +153,6 @@ test "the worst episode is the one that lost most, and not the longest" with sce
     """)
 }
 
-test "sleeps with a lock held end the report, unless --task leaves them out" with scenarios {
-  trace = "0 switch log\n0 lock log bus\n2 sleep log flash\n9 end\n"
-  options = each("", "--worst 0 --episodes 0", "--task log")
-  expect run_piped(log_pitch, trace, options).stdout.ends_with("""
-    none
-
-    SLEEPS WITH A LOCK HELD
-      task  lock  asleep on  sleeps  ticks  longest  from
-      log   bus   flash           1      7       7+     2
-
-    """)
-
-  expect run_piped(log_pitch, trace, "--task pitch").stdout.ends_with("URGENT WORK\nnone\n")
-}
-
 test "--list prints every activation" with scenarios {
   expect run_piped(log_pitch, three_activations, "--list").stdout == """
     task,activation,verdict,release,end,response,whole,running,earlier_activation,preempted,interrupted,blocked,passed_over,idle,gap,asleep

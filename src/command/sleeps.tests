@@ -1,7 +1,7 @@
-// The owner's examples of sleeping tasks, run through the real main.
+// Sleeping tasks, as the report, a timeline and the CSV show them.
 import server/scenarios
-import ./command/harness { printed, run_on, stopped }
-import ./command/samples { pitch_logger, pitch_nav_logger }
+import ./harness { printed, run_on, run_piped, stopped }
+import ./samples { log_pitch, pitch_logger, pitch_nav_logger }
 
 test "a task's own sleep isn't blamed on what ran meanwhile" with scenarios {
   trace = """
@@ -339,4 +339,19 @@ test "a sleep that a gap interrupts counts twice, and its length is a lower boun
       logger  table  flash           2     11       7+    10
 
     """)
+}
+
+test "sleeps with a lock held end the report, unless --task leaves them out" with scenarios {
+  trace = "0 switch log\n0 lock log bus\n2 sleep log flash\n9 end\n"
+  options = each("", "--worst 0 --episodes 0", "--task log")
+  expect run_piped(log_pitch, trace, options).stdout.ends_with("""
+    none
+
+    SLEEPS WITH A LOCK HELD
+      task  lock  asleep on  sleeps  ticks  longest  from
+      log   bus   flash           1      7       7+     2
+
+    """)
+
+  expect run_piped(log_pitch, trace, "--task pitch").stdout.ends_with("URGENT WORK\nnone\n")
 }

@@ -1,7 +1,7 @@
-// The owner's examples of --check, and its other exit codes, run through the real main.
+// The lines that --check prints, and its exit codes.
 import server/scenarios
-import ./command/harness { not_passed, printed, run_on, stopped }
-import ./command/samples { logger_pitch_nav }
+import ./harness { not_passed, printed, run_on, stopped }
+import ./samples { high_low, high_low_mid, logger_pitch_nav }
 
 const late_pitch = """
   0 release pitch 1
@@ -139,4 +139,82 @@ test "--check exits with 4 if a gap may hide a miss in a checked task" with scen
 
   expect run_on(logger_pitch_nav, "{trace}101 release nav 2\n", "--check --task nav")
     == printed("nav: no activations to check\n")
+}
+
+test "no task passes if the recorder died, and one that missed still fails" with scenarios {
+  trace = """
+    0 release high 1
+    0 release mid 1
+    0 switch high
+    5 finish high 1
+    5 switch mid
+    60 finish mid 1
+    60 switch idle
+    66 gap
+    1000000 end
+
+    """
+
+  expect run_on(high_low_mid, trace, "--check") == not_passed("""
+    high: UNKNOWN, the gap at 66 may hide a miss
+    mid: FAIL, 1 of 1 missed the deadline of 50, worst 60 (#1)
+    low: UNKNOWN, the gap at 66 may hide a miss
+
+    """)
+}
+
+test "each task is told of the earliest gap that may hide a miss of its own" with scenarios {
+  trace = """
+    0 gap
+    4 resume idle
+    10 release high 1
+    10 release low 1
+    10 switch high
+    15 finish high 1
+    15 switch low
+    18 finish low 1
+    18 switch idle
+    20 gap
+    30 resume idle
+    40 release mid 9
+    40 switch mid
+    45 finish mid 9
+    45 switch idle
+    50 gap
+    1000 state open high 2
+    1000 resume high
+    1002 release high 3
+    1003 release low 2
+    1005 end
+
+    """
+
+  expect run_on(high_low_mid, trace, "--check") == not_passed("""
+    high: UNKNOWN, the gap at 50 may hide a miss
+    mid: UNKNOWN, the gap at 20 may hide a miss
+    low: PASS, 1 of 1 met the deadline of 1000, worst 8 (#1)
+
+    """)
+}
+
+test "a run may join a running system, and neither file needs a newline after an end"
+    with scenarios {
+  trace = """
+    # joins a running system
+    0 gap
+    500 resume idle
+    510 release high 7 # first#1
+    510 switch high
+    515 finish high 7
+    515 switch idle
+    520 gap
+    525 resume idle
+    530 release high 8
+    530 switch high
+    537 finish high 8
+    540 end
+    """
+
+  expect run_on(high_low.trim_end(), trace, "--check --task high")
+    == printed("high: PASS, 2 of 2 met the deadline of 10, worst 7 (#8)\n")
 }
