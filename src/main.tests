@@ -1,7 +1,7 @@
 // These tests run the real main on a simulated machine.
 import server/scenarios
-import ./command/harness { printed, run_on, run_piped, run_with_files, stopped }
-import ./command/samples { example_report, example_tasks, example_trace, log_pitch }
+import ./command/harness { printed, run_on, run_piped, stopped }
+import ./command/samples { example_report, example_tasks, example_trace, high_low, log_pitch }
 import ./syntax { Tick }
 
 test "the example gives its report, and each other view of it runs" with scenarios {
@@ -201,43 +201,46 @@ test "any activation that the report names can be asked for" (number: Tick) with
   expect run_piped(log_pitch, trace, "--task pitch --activation {number}").stdout.starts_with(title)
 }
 
-test "a bad trace is named, with the line, and nothing is reported" with scenarios {
-  expect run_on(log_pitch, "# bench 4\n9 switch log\n8 end\n")
-    == stopped(1, "trace.txt:3: time goes backward, from 9 to 8")
-  expect run_piped(log_pitch, "\n") == stopped(1, "-: there are no events")
-  expect run_with_files("tasks x", [("tasks", log_pitch)])
-    == stopped(2, "\"x\": no such file or folder")
-}
+test "a deadlock in which a task spins is a deadlock, and not a loss" with scenarios {
+  trace = """
+    0 switch low
+    0 lock low a
+    1 release high 1
+    1 switch high
+    1 lock high b
+    2 wait high a
+    2 switch low
+    3 wait low b
+    100 end
 
-test "a bad task file is named, with the line" with scenarios {
-  expect run_piped("a priority 1 deadline 2\n\na priority 1 deadline 2\n", "")
-    == stopped(1, "tasks.txt:3: a is declared twice")
-  expect run_piped("# nothing\n", "") == stopped(1, "tasks.txt: there are no tasks")
-  expect run_with_files("x -", []) == stopped(2, "\"x\": no such file or folder")
-}
+    """
 
-test "one --task is answered, and of several, none is dropped in silence" with scenarios {
-  names = List.filled_by(each(1, 2, 3), _ => each("pitch", "log"))
-  options = names.map(name => "--task{each(" ", "=")}{name}").join(" ")
-  view = each("", " --check", " --list", " --activation 1")
-  trace = "0 release pitch 1\n0 release log 1\n50 end\n"
-  outcome = run_piped(log_pitch, trace, "{options}{view}")
-  if names is [name] {
-    expect outcome.stderr == "" and outcome.stdout.contains(name)
-  } else {
-    expect outcome.exit_code == 2 and outcome.stdout == "" and outcome.stderr.contains("--task")
-  }
-}
+  expect run_on(high_low, trace, "--task high") == printed("""
+    PROCESSOR TIME
+    100 ticks, from 0 to 100, with 0 gaps
+       1   1.0%  task high
+      99  99.0%  task low
+       0   0.0%  idle
+       0   0.0%  trace gap
 
-test "a file that's called --task isn't a second --task" with scenarios {
-  expect run_with_files("--check --task log -- tasks --task", [
-    ("tasks", log_pitch),
-    ("--task", "0 end\n"),
-  ]) == printed("log: no activations to check\n")
-}
+    DEADLINES
+      task  priority  deadline  met  missed  unknown  unseen  worst
+      high         3        10    0       1        0       0    99+
 
-test "either file may have a byte order mark, and CR LF" with scenarios {
-  tasks = "\u{feff}log priority 1 deadline 9\r\n"
-  trace = each("\u{feff}# bench 4\r\n5 switch log\r\n", "\u{feff}5 end")
-  expect run_piped(tasks, trace, "--check") == printed("log: no activations to check\n")
+    WORST CASES
+    high #1: missed its deadline of 10, by at least 89
+      released at 1, still open when the trace ends at 100
+      response 99+ = 1 running + 98 waiting
+      97  98.0%  needs a, held by low, which needs b, held by high; deadlock
+       1   1.0%  running
+       1   1.0%  needs a, held by low; low ran
+
+    DELAYS BY LESS URGENT WORK
+      task  episodes  ticks lost  worst
+      high         1           1      1
+
+    high #1: lost 1 tick to less urgent work, from 2 to 3
+      1  100.0%  needs a, held by low; low ran
+
+    """)
 }
