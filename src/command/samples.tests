@@ -19,3 +19,15 @@ pub const logger_pitch_nav = """
   pitch priority 30 deadline 40
   nav priority 20 deadline 120
   """
+
+// A trace of pitch alone, with responses of 10, 45 and 20.
+pub const three_activations = """
+  0 switch pitch
+  0 release pitch 1
+  10 finish pitch 1
+  50 release pitch 2
+  95 finish pitch 2
+  100 release pitch 3
+  120 finish pitch 3
+
+  """

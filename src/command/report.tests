@@ -1,8 +1,9 @@
-// These tests run the real main on a simulated machine.
+// The report's sections, and the options that say what goes in them.
 import server/scenarios
-import ./command/harness { printed, run_on, run_piped, stopped }
-import ./command/samples { example_report, example_tasks, example_trace, high_low, log_pitch }
-import ./syntax { Tick }
+import ./harness { printed, run_on, run_piped, stopped }
+import ./samples {
+  example_report, example_tasks, example_trace, high_low, log_pitch, three_activations,
+}
 
 test "the example gives its report, and each other view of it runs" with scenarios {
   expect run_on(example_tasks, example_trace) == printed(example_report.utf8_lossy())
@@ -62,17 +63,6 @@ test "the worst response includes the time behind an earlier activation" with sc
   expect run_piped(log_pitch, trace).stdout
     .contains("\n  pitch        30        40    1       1        0       0     45\n")
 }
-
-const three_activations = """
-  0 switch pitch
-  0 release pitch 1
-  10 finish pitch 1
-  50 release pitch 2
-  95 finish pitch 2
-  100 release pitch 3
-  120 finish pitch 3
-
-  """
 
 // Returns the first line of each case that the report explains.
 fn case_titles(options: Str = "") -> List<Text> {
@@ -153,52 +143,11 @@ test "the worst episode is the one that lost most, and not the longest" with sce
     """)
 }
 
-test "--list prints every activation" with scenarios {
-  expect run_piped(log_pitch, three_activations, "--list").stdout == """
-    task,activation,verdict,release,end,response,whole,running,earlier_activation,preempted,interrupted,blocked,passed_over,idle,gap,asleep
-    pitch,1,met,0,10,10,true,10,0,0,0,0,0,0,0,0
-    pitch,2,missed,50,95,45,true,45,0,0,0,0,0,0,0,0
-    pitch,3,met,100,120,20,true,20,0,0,0,0,0,0,0,0
-
-    """
-}
-
 test "--task leaves the other tasks out" with scenarios {
   expect case_titles("--task pitch").size == 1
   expect case_titles("--task log").is_empty()
   expect run_piped(log_pitch, three_activations, "--task log --list").stdout.lines().size == 1
   expect run_piped(log_pitch, "", "--task yaw") == stopped(2, "'yaw' isn't in the task file")
-}
-
-test "--activation explains one activation, with its timeline" with scenarios {
-  expect run_piped(log_pitch, three_activations, "--task pitch --activation 3").stdout == """
-    pitch #3: met its deadline of 40, with 20 to spare
-      released at 100, finished at 120
-      response 20 = 20 running + 0 waiting
-      20  100.0%  running
-
-      from   to  ticks
-       100  120     20  running
-
-    """
-
-  expect run_piped(log_pitch, three_activations, "--task pitch --activation 4")
-    == stopped(2, "the trace doesn't show activation 4 of pitch")
-  expect run_piped(log_pitch, "", "--activation 3").stderr.contains("--activation needs --task")
-  expect run_piped(log_pitch, "", "--task pitch --activation 3 --list").stderr.contains("together")
-}
-
-test "--activation takes the largest number that a trace may have" with scenarios {
-  last = Int.max_value()
-  expect run_piped(log_pitch, "0 release pitch {last}\n", "--task pitch --activation {last}").stdout
-    .starts_with("pitch #{last}: unknown")
-}
-
-test "any activation that the report names can be asked for" (number: Tick) with scenarios {
-  trace = "0 switch pitch\n0 release pitch {number}\n9 finish pitch {number}\n"
-  title = "pitch #{number}: met its deadline of 40, with 31 to spare\n"
-  expect run_piped(log_pitch, trace).stdout.contains(title)
-  expect run_piped(log_pitch, trace, "--task pitch --activation {number}").stdout.starts_with(title)
 }
 
 test "a deadlock in which a task spins is a deadlock, and not a loss" with scenarios {
