@@ -1,7 +1,7 @@
 // The lines that --check prints, and its exit codes.
 import server/scenarios
 import ./harness { not_passed, printed, run_on, stopped }
-import ./samples { high_low, high_low_mid, logger_pitch_nav }
+import ./samples { high_low, high_low_mid, logger_pitch_nav, pitch_roll_nav_logger }
 
 const late_pitch = """
   0 release pitch 1
@@ -217,4 +217,37 @@ test "a run may join a running system, and neither file needs a newline after an
 
   expect run_on(high_low.trim_end(), trace, "--check --task high")
     == printed("high: PASS, 2 of 2 met the deadline of 10, worst 7 (#8)\n")
+}
+
+test "a recording that joins within an activation can't pass for that task, but can for another"
+    with scenarios {
+  trace = """
+    0 gap
+    5 state open logger 7
+    5 resume logger
+    6 finish logger 7
+    10 release pitch 3
+    10 release roll 3
+    10 switch pitch
+    12 finish pitch 3
+    12 switch roll
+    15 finish roll 3
+    15 switch idle
+    30 release roll 4
+    30 gap
+    30 state open roll 4
+    30 resume idle
+    30 release pitch 4
+    31 release logger 8
+    33 end
+
+    """
+
+  expect run_on(pitch_roll_nav_logger, trace, "--check") == not_passed("""
+    pitch: PASS, 1 of 1 met the deadline of 20, worst 2 (#3)
+    roll: UNKNOWN, the gap at 30 may hide a miss
+    nav: UNKNOWN, the gap at 30 may hide a miss
+    logger: UNKNOWN, 0 met the deadline of 400, 1 unknown, 0 unseen, worst 1+ (#7)
+
+    """)
 }

@@ -3,7 +3,7 @@ import random
 import server/scenarios { CommandResult }
 import ../bench { deadlines, priorities, run_bench, task_names }
 import ./harness { printed, run_on, run_piped, stopped }
-import ./samples { example_tasks, example_trace, high_low, log_pitch }
+import ./samples { example_tasks, example_trace, high_low, log_pitch, pitch_roll_nav_logger }
 
 fn cut_short_at(line_number: Int) -> Text {
   "whylate: trace.txt:{line_number}: the trace was cut short, so this line wasn't read\n"
@@ -52,6 +52,8 @@ test "a last line needs no newline if it's blank, a comment, an end or after one
     == stopped(1, "-:2: time goes backward, from 5 to 4")
   expect run_piped(log_pitch, "5 end\n6 gap") == stopped(1, "-:2: the trace has already ended")
   expect run_piped(log_pitch, "5 end\n6 ga") == stopped(1, "-:2: 'ga' isn't an event")
+  expect run_on(pitch_roll_nav_logger, "0 release pitch 1\n5 end\n6 gap", "--check")
+    == stopped(1, "trace.txt:3: the trace has already ended")
 }
 
 test "any other last line needs its newline, even if it's the only one" with scenarios {

@@ -2,7 +2,8 @@
 import server/scenarios
 import ./harness { printed, run_on, run_piped, stopped }
 import ./samples {
-  example_report, example_tasks, example_trace, high_low, log_pitch, three_activations,
+  example_report, example_tasks, example_trace, high_low, log_pitch, pitch_roll_nav_logger,
+  three_activations,
 }
 
 test "the example gives its report, and each other view of it runs" with scenarios {
@@ -190,6 +191,135 @@ test "a deadlock in which a task spins is a deadlock, and not a loss" with scena
 
     high #1: lost 1 tick to less urgent work, from 2 to 3
       1  100.0%  needs a, held by low; low ran
+
+    """)
+}
+
+test "the worst cases say what the gaps and the trace's end leave unknown" with scenarios {
+  trace = """
+    0 release pitch 1
+    0 switch pitch
+    5 release pitch 2
+    8 gap
+    12 state open pitch 2
+    12 resume pitch
+    15 finish pitch 2
+    20 gap
+    60 state open pitch 5
+    60 resume pitch
+    85 finish pitch 5
+    90 release pitch 6
+    93 end
+
+    """
+
+  expect run_on(pitch_roll_nav_logger, trace, "--task pitch --worst 9") == printed("""
+    PROCESSOR TIME
+    93 ticks, from 0 to 93, with 2 gaps
+      49  52.7%  task pitch
+       0   0.0%  task roll
+       0   0.0%  task nav
+       0   0.0%  task logger
+       0   0.0%  idle
+      44  47.3%  trace gap
+
+    DEADLINES
+      task   priority  deadline  met  missed  unknown  unseen  worst
+      pitch        30        20    0       1        3       2    25+
+
+    WORST CASES
+    pitch #5: missed its deadline of 20, by at least 5
+      released in the gap that ends at 60, finished at 85
+      response 25+ = 25 running + 0 waiting
+      25  100.0%  running
+
+    pitch #2: unknown, since it touches a trace gap
+      released at 5, queued until at least 8, finished at 15
+      response 10 = 3 running + 7 waiting
+      4  40.0%  unknown, in a trace gap
+      3  30.0%  behind its own earlier activation
+      3  30.0%  running
+
+    pitch #1: unknown, since it touches a trace gap
+      released at 0, lost in the gap that starts at 8
+      response 8+ = 8 running + 0 waiting
+      8  100.0%  running
+
+    pitch #6: unknown, since the trace ends first
+      released at 90, still open when the trace ends at 93
+      response 3+ = 3 running + 0 waiting
+      3  100.0%  running
+
+    DELAYS BY LESS URGENT WORK
+    none
+
+    """)
+}
+
+test "an interrupt, a lock and what's slept on may share a name, and are kept apart"
+    with scenarios {
+  trace = """
+    0 switch logger
+    0 lock logger table
+    0 lock logger bus
+    1 release pitch 1
+    3 unlock logger table
+    4 switch pitch
+    4 sleep pitch table
+    4 switch logger
+    5 enter bus
+    6 wake pitch
+    6 exit bus
+    6 switch pitch
+    7 wait pitch bus
+    7 switch nav
+    11 switch logger
+    12 sleep logger bus
+    12 switch idle
+    13 enter table
+    14 exit table
+    15 timeout pitch bus
+    15 switch pitch
+    17 finish pitch 1
+    18 wake logger
+
+    """
+
+  expect run_on(pitch_roll_nav_logger, trace, "--worst 0 --episodes 2") == printed("""
+    PROCESSOR TIME
+    18 ticks, from 0 to 18, with 0 gaps
+      4  22.2%  task pitch
+      0   0.0%  task roll
+      4  22.2%  task nav
+      6  33.3%  task logger
+      1   5.6%  interrupt bus
+      1   5.6%  interrupt table
+      2  11.1%  idle
+      0   0.0%  trace gap
+
+    DEADLINES
+      task    priority  deadline  met  missed  unknown  unseen  worst
+      pitch         30        20    1       0        0       0     16
+      roll          30        40    0       0        0       0      -
+      nav           20       100    0       0        0       0      -
+      logger         1       400    0       0        0       0      -
+
+    DELAYS BY LESS URGENT WORK
+      task   episodes  ticks lost  worst
+      pitch         2          11      8
+
+    pitch #1: lost 8 ticks to less urgent work, from 7 to 15
+      4  50.0%  needs bus, held by logger; nav ran instead
+      3  37.5%  needs bus, held by logger, which is asleep on bus
+      1  12.5%  needs bus, held by logger; logger ran
+
+    pitch #1: lost 3 ticks to less urgent work, from 1 to 4
+      2  66.7%  ready, but less urgent logger ran, holding table and bus
+      1  33.3%  ready, but less urgent logger ran, holding bus
+
+    SLEEPS WITH A LOCK HELD
+      task    lock  asleep on  sleeps  ticks  longest  from
+      logger  bus   bus             1      6        6    12
 
     """)
 }

@@ -20,6 +20,14 @@ pub const logger_pitch_nav = """
   nav priority 20 deadline 120
   """
 
+pub const pitch_roll_nav_logger = """
+  pitch priority 30 deadline 20
+  roll priority 30 deadline 40
+  nav priority 20 deadline 100
+  logger priority 1 deadline 400
+
+  """
+
 // A trace of pitch alone, with responses of 10, 45 and 20.
 pub const three_activations = """
   0 switch pitch
