@@ -1,7 +1,7 @@
 // Compares --check with the tick-by-tick model, and with what really happened in the gaps.
 import ./bench { Bench, deadlines, run_bench, task_names }
 import ./checks
-import ./helpers { recorded }
+import ./helpers { output_of, recording_of }
 import ./model { expected_unseen, expected_verdict, seen_jobs }
 import ./report_model { response, slowest }
 import ./task_set { TaskId }
@@ -64,12 +64,11 @@ test "each line of the check, and whether the run passes, match the model" (seed
   joins_late = each(false, true)
   for length in lengths {
     bench = run_bench(seed, length, joins_late)
-    recording = recorded(bench.lines.join(";"))
+    recording = recording_of(bench)
     tasks = recording.set.most_urgent_first()
-    var output = List<u8>(), expected = ""
-    checks.write(recording, tasks, bytes => output.extend(bytes))
+    var expected = ""
     for task, name in task_names { expected.add("{name}: {expected_summary(bench, task)}\n") }
-    expect output.utf8_lossy() == expected
+    expect output_of(print => checks.write(recording, tasks, print)) == expected
     expect checks.all_pass(recording, tasks)
       == not (expected.contains("FAIL") or expected.contains("UNKNOWN"))
   }
@@ -79,7 +78,7 @@ test "a task that passes really missed nothing, except before the recorder joine
   joins_late = each(false, true)
   for length in lengths {
     bench = run_bench(seed, length, joins_late)
-    recording = recorded(bench.lines.join(";"))
+    recording = recording_of(bench)
     joined_at = bench.lines.first_where(line => line.contains(" resume "))?.cut(' ').0.to_int()
     for job in bench.jobs {
       if (job.finish else length) - job.release <= deadlines[job.task] { continue }

@@ -1,11 +1,10 @@
-import ./helpers { high, low, mid, recorded }
+import ./helpers { high, low, mid, output_of, recorded }
 
 // Returns the line for high, whose deadline is 10, and whether the run passes on its account.
 fn checked(trace: Str) -> (Text, Bool) {
   recording = recorded(trace)
-  var output = List<u8>()
-  write(recording, [high], bytes => output.extend(bytes))
-  ("{output.utf8_lossy().trim_prefix("high: ").trim_end()}", all_pass(recording, [high]))
+  output = output_of(print => write(recording, [high], print))
+  ("{output.trim_prefix("high: ").trim_end()}", all_pass(recording, [high]))
 }
 
 const one_met = "0 switch high; 0 release high 1; 4 finish high 1"

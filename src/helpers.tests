@@ -1,4 +1,5 @@
-// Short traces for tests, with `;` between the lines.
+// What the tests of the modules share. A short trace has `;` between its lines.
+import ./bench { Bench }
 import ./replay { Recording, Replay }
 import ./syntax { BadLine }
 import ./task_set { TaskId, TaskSet }
@@ -23,8 +24,17 @@ pub fn recorded(trace: Str) -> Recording {
   replay.finish() else panic("the trace is empty")
 }
 
+pub fn recording_of(bench: Bench) -> Recording { recorded(bench.lines.join(";")) }
+
 // Returns why the trace is refused.
 pub fn refusal(trace: Str) -> Text {
   _ = recorded(trace) catch BadLine(bad) { return bad.reason }
   "accepted"
+}
+
+// Returns all that `write` passes to the `print` that it's given.
+pub fn output_of(write: fn(fn([u8]))) -> Text {
+  var output = List<u8>()
+  write(bytes => output.extend(bytes))
+  output.utf8_lossy()
 }

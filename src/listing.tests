@@ -1,10 +1,9 @@
-import ./helpers { mid, recorded }
+import ./helpers { mid, output_of, recorded }
 
 // Returns the rows for mid, without the header.
 fn rows(trace: Str) -> List<Text> {
-  var output = List<u8>()
-  write(recorded(trace), [mid], bytes => output.extend(bytes))
-  output.utf8_lossy().lines()[1..].map(line => "{line}")
+  output = output_of(print => write(recorded(trace), [mid], print))
+  output.lines()[1..].map(line => "{line}")
 }
 
 test "each kind of tick has its column" {

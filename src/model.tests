@@ -3,7 +3,7 @@ import ./bench { Bench, Job, Machine, deadlines, lock_names, priorities, run_ben
 import ./cases
 import ./causes
 import ./episodes
-import ./helpers { recorded }
+import ./helpers { output_of, recording_of }
 import ./listing
 import ./processor
 import ./task_set { TaskId }
@@ -143,22 +143,28 @@ fn expected_row(bench: Bench, seen: Seen, columns: [Str]) -> Text {
   "{task_names[job.task]},{job.number},{verdict},{start},{end},{end - start},{is_whole},{counts}"
 }
 
-// Returns each episode's activation, start, end and delay.
-pub fn expected_episodes(bench: Bench, task: Int) -> List<(Int, Int, Int, Int)> {
-  var found = List<(Int, Int, Int, Int)>(), in_episode = false
+// The ticks in `start..end`, of which `lost` went to less urgent work.
+pub data ExpectedEpisode { activation: Int, start: Int, end: Int, lost: Int }
+
+pub fn expected_episodes(bench: Bench, task: Int) -> List<ExpectedEpisode> {
+  var found = List<ExpectedEpisode>(), in_episode = false
   for tick, machine in bench.ticks {
     job = machine.open[task].first() else continue
-    number = bench.jobs[job].number
+    activation = bench.jobs[job].number
     now = account(machine, task, job)
-    if now.column is "running" | "asleep" | "gap" or found.last()?.0 != number {
+    if now.column is "running" | "asleep" | "gap" or found.last()?.activation != activation {
       in_episode = false
     }
 
     if not now.is_inversion { continue }
-    if not in_episode { found.push((number, tick, tick, 0)) }
+    if not in_episode {
+      found.push(ExpectedEpisode { activation, start: tick, end: tick, lost: 0 })
+    }
+
     in_episode = true
-    found[found.size - 1].2 = tick + 1
-    found[found.size - 1].3 += 1
+    edit episode = found[found.size - 1]
+    episode.end = tick + 1
+    episode.lost += 1
   }
 
   found
@@ -171,14 +177,13 @@ pub fn tally(words: [Text]) -> Map<Text, Int> {
 }
 
 fn listed(bench: Bench, task: Int) -> List<Text> {
-  var output = List<u8>()
-  listing.write(recorded(bench.lines.join(";")), [TaskId(task)], bytes => output.extend(bytes))
-  output.utf8_lossy().lines().map(line => "{line}")
+  output = output_of(print => listing.write(recording_of(bench), [TaskId(task)], print))
+  output.lines().map(line => "{line}")
 }
 
 test "the processor's time, each cause and each episode match the model" (seed: u64) {
   bench = run_bench(seed, length)
-  recording = recorded(bench.lines.join(";"))
+  recording = recording_of(bench)
   usage = processor.usage(recording.processor.owners, recording.start, recording.end)
   expect Map.of_pairs(usage.map((owner, ticks) => (wording.owner_name(recording, owner), ticks)))
     == tally(bench.ticks.map(machine => owner_of(machine)))
@@ -192,9 +197,16 @@ test "the processor's time, each cause and each episode match the model" (seed: 
 
     seen = seen_jobs(bench, task)
     expect explained == seen.map(each => tally(each.accounts.map(tick => tick.words)))
-    expect episodes.find(recording, id)
-        .map(each => (each.activation, Int(each.start), Int(each.end), Int(each.delay)))
-      == expected_episodes(bench, task)
+    found = episodes.find(recording, id).map(each => {
+      ExpectedEpisode {
+        activation: each.activation,
+        start: each.start,
+        end: each.end,
+        lost: each.delay,
+      }
+    })
+
+    expect found == expected_episodes(bench, task)
 
     expect recording.ledgers[id].unseen_count() == expected_unseen(bench, task, seen)
   }
@@ -211,7 +223,7 @@ test "the list matches the model" (seed: u64) {
 
 test "no verdict is contradicted by what really happened in the gaps" (seed: u64) {
   bench = run_bench(seed, length)
-  recording = recorded(bench.lines.join(";"))
+  recording = recording_of(bench)
   for job in bench.jobs {
     task = TaskId(job.task)
     activation =
@@ -249,7 +261,7 @@ fn is_true_phrase(bench: Bench, job: Job, phrase: Str) -> Bool {
 
 test "no time that a case gives is contradicted by what really happened" (seed: u64) {
   bench = run_bench(seed, length)
-  recording = recorded(bench.lines.join(";"))
+  recording = recording_of(bench)
   for job in bench.jobs {
     task = TaskId(job.task)
     activation =

@@ -2,8 +2,10 @@
 // and of each timeline. Spacing is left to the examples.
 import ./bench { Bench, deadlines, lock_names, priorities, run_bench, task_names }
 import ./cases
-import ./helpers { recorded }
-import ./model { Seen, account, expected_verdict, length, owner_of, seen_jobs, tally }
+import ./helpers { output_of, recording_of }
+import ./model {
+  ExpectedEpisode, Seen, account, expected_verdict, length, owner_of, seen_jobs, tally,
+}
 import ./report
 import ./task_set { TaskId }
 
@@ -119,13 +121,15 @@ fn expected_delays(bench: Bench, count: Int) -> List<Text> {
   var rows = List<Text>(), shown = List<Text>()
   for task, name in task_names {
     found = model.expected_episodes(bench, task)
-    delays = found.map(episode => episode.3)
-    worst = delays.max() else continue
-    rows.push("{name} {found.size} {delays.sum()} {worst}")
-    for at in largest_first(delays, count) {
-      (number, start, end, delay) = found[at]
-      unit = if delay == 1 { "tick" } else { "ticks" }
-      shown.push("{name} #{number}: lost {delay} {unit} to less urgent work, from {start} to {end}")
+    losses = found.map(episode => episode.lost)
+    worst = losses.max() else continue
+    rows.push("{name} {found.size} {losses.sum()} {worst}")
+    for at in largest_first(losses, count) {
+      ExpectedEpisode { activation, start, end, lost } = found[at]
+      unit = if lost == 1 { "tick" } else { "ticks" }
+      shown.push(
+        "{name} #{activation}: lost {lost} {unit} to less urgent work, from {start} to {end}"
+      )
       shown.append(
         expected_table(
           bench.ticks[start..end].map(
@@ -186,13 +190,12 @@ fn expected_report(bench: Bench, worst_count: Int, episode_count: Int) -> List<T
 
 test "the whole report matches the model" (seed: u64) {
   bench = run_bench(seed, length)
-  recording = recorded(bench.lines.join(";"))
+  recording = recording_of(bench)
   tasks = recording.set.most_urgent_first()
   for (worst_count, episode_count) in [(0, 2), (2, 0), (length, length)] {
-    var output = List<u8>()
     contents = report.Contents { tasks, worst_count, episode_count }
-    report.write(recording, contents, bytes => output.extend(bytes))
-    expect squeezed(output.utf8_lossy()) == expected_report(bench, worst_count, episode_count)
+    output = output_of(print => report.write(recording, contents, print))
+    expect squeezed(output) == expected_report(bench, worst_count, episode_count)
   }
 }
 
@@ -208,7 +211,7 @@ fn expected_timeline(seen: Seen) -> List<Text> {
 
 test "every timeline matches the model" (seed: u64) {
   bench = run_bench(seed, length)
-  recording = recorded(bench.lines.join(";"))
+  recording = recording_of(bench)
   for task in 0..4 {
     id = TaskId(task)
     expect recording.ledgers[id].closed.map(each => squeezed(cases.timeline(recording, id, each)))
