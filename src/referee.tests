@@ -3,35 +3,14 @@
 // The program has to accept exactly the lines that it allows.
 import random
 import ./helpers { four_tasks }
+import ./lines { Line, begun, numbers, random_line }
 import ./replay { Replay }
-
-// `subject` is a task, an interrupt or idle.
-data Line {
-  tick: Int = 0,
-  verb: Text,
-  subject: Text = "",
-  lock: Text = "",
-  reason: Text = "",
-  number: Int? = none,
-}
-
-fn Line.written(self) -> Text {
-  "{@tick} {@verb} {@subject} {@lock}{@reason}{@number.map(number => "{number}") else ""}"
-}
 
 // Splits the lines around the last gap. With no gap, they're all in the second part.
 fn split_at_gap(lines: [Line]) -> ([Line], [Line]) {
   at = lines.find_last_where(line => line.verb == "gap") else 0
   (lines[..at], lines[at..])
 }
-
-fn numbers(lines: [Line], task: Str, verbs: [Str]) -> List<Int> {
-  lines.filter_map(line => {
-    if line.subject == task and verbs.has(line.verb) { line.number } else { none }
-  })
-}
-
-fn begun(lines: [Line], task: Str) -> List<Int> { numbers(lines, task, ["release", "state open"]) }
 
 // This and the next five are given only the lines since the last gap.
 fn still_open(known: [Line], task: Str) -> List<Int> {
@@ -179,34 +158,6 @@ test "every short trace of one task's activations is judged as the referee judge
   }
 
   expect high_running().explore(choices, 8) > 1000
-}
-
-fn random_line(lines: [Line], edit rng: random.Rng) -> Line {
-  tick = max(0, (lines.last()?.tick else 0) + [-1, 0, 0, 0, 0, 0, 1, 1][rng.below(8)])
-  task = ["high", "mid", "low"][rng.below(3)]
-  name = ["a", "b"][rng.below(2)]
-  match rng.below(23) {
-    0..=4 => {
-      number = max(0, (begun(lines, task).max() else 2) + rng.below(5) - 2)
-      verb = ["release", "finish", "state open"][rng.below(3)]
-      Line { tick, verb, subject: task, number }
-    }
-    5..=13 => {
-      verb = ["lock", "unlock", "wait", "timeout", "state holds", "state waits"][rng.below(6)]
-      Line { tick, verb, subject: task, lock: name }
-    }
-    14 | 15 => {
-      verb = ["enter", "exit", "exit", "exit", "exit", "state inside"][rng.below(6)]
-      Line { tick, verb, subject: name }
-    }
-    16..=18 => {
-      subject = if rng.below(6) == 0 { "idle" } else { task }
-      Line { tick, verb: ["switch", "resume"][rng.below(2)], subject }
-    }
-    19 => Line { tick, verb: ["sleep", "state sleeps"][rng.below(2)], subject: task, reason: name }
-    20 | 21 => Line { tick, verb: "wake", subject: task }
-    else => Line { tick, verb: if rng.below(3) == 0 { "gap" } else { "end" } }
-  }
 }
 
 test "a line is refused exactly when it contradicts those before it" (seed: u64) {

@@ -1,6 +1,7 @@
 import random
 import ./causes
 import ./helpers { four_tasks, high, low, recorded, refusal }
+import ./lines { Line, random_line }
 import ./listing
 import ./processor { InterruptId, Owner }
 import ./report
@@ -80,31 +81,18 @@ test "an event that contradicts earlier ones is refused" {
     == "expected a resume at 2, on the same tick as its state lines"
 }
 
-fn random_event(edit rng: random.Rng) -> Text {
-  task = ["high", "mid", "low"][rng.below(3)]
-  name = ["a", "b"][rng.below(2)]
-  match rng.below(10) {
-    0..=2 => "{["release", "finish", "state open"][rng.below(3)]} {task} {rng.below(6)}"
-    3 | 4 => "{["lock", "unlock", "wait", "timeout", "state holds", "state waits"][rng.below(6)]} {task} {name}"
-    5 => "{["enter", "exit", "exit", "state inside"][rng.below(4)]} {name}"
-    6 => "{["switch", "resume"][rng.below(2)]} {task}"
-    7 => "{["sleep", "state sleeps"][rng.below(2)]} {task} {name}"
-    8 => "wake {task}"
-    else => ["gap", "switch idle", "resume idle", "switch {task}"][rng.below(4)]
-  }
-}
-
 // The bench only writes traces that are true. This keeps whatever nonsense isn't refused, and may
 // stop anywhere, even between state lines.
 test "any trace that's accepted can be reported on" (seed: u64, length: u8) {
-  var replay = Replay(four_tasks()), rng = random.new(seed), tick = 0
+  var replay = Replay(four_tasks()), rng = random.new(seed), lines = List<Line>()
   replay.add_line("0 switch idle")
-  for _ in 0..Int(length) * 3 {
-    next_tick = tick + rng.below(2)
+  for _ in 0..Int(length) * 6 {
+    line = random_line(lines, edit rng)
+    if line.verb == "end" { continue }  // Nothing would be accepted after it.
     var attempt = copy replay
-    attempt.add_line("{next_tick} {random_event(edit rng)}") catch _ { continue }
+    attempt.add_line(line.written()) catch _ { continue }
     replay = attempt
-    tick = next_tick
+    lines.push(line)
   }
 
   recording = try replay.finish()
