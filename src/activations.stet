@@ -7,14 +7,19 @@ pub type Ending =
   | lost     // It wasn't seen again after a gap, and ends here where that gap starts.
   | cut_off  // It was still open when the trace ended.
 
+// Where an activation's release falls among the trace's gaps. This goes by the order of the lines,
+// since a gap may share its tick with a release on either side.
+pub type Origin =
+  | recorded(gaps_before: Size)  // Its `release` line comes after this many gaps.
+  | hidden(gap: Size)            // Its release was lost in the gap at this position in `Gaps.all`.
+
 // The part of an activation that the trace shows, which is the ticks in `release..end`.
 pub data Activation {
   number: Int,
   release: Tick,  // If the release was in a gap, this is where that gap ends.
   turn: Tick,     // Until this tick, the task's running is for earlier activations.
   end: Tick,
-  saw_release: Bool,
-  gaps_before: Size,  // how many gaps were over when the trace first showed it
+  origin: Origin,
   ending: Ending,
   queued_behind: Ending?,  // how the one before it ended, if that was after this one's release
 } where release <= turn <= end
@@ -22,9 +27,11 @@ pub data Activation {
 // Unless the activation is whole, its real response time is at least this.
 pub fn Activation.response(self) -> Tick { @end - @release }
 
-pub fn Activation.is_whole(self) -> Bool { @saw_release and @ending == :finished }
+pub fn Activation.saw_release(self) -> Bool { @origin is :recorded(_) }
 
-data Open { number: Int, release: Tick, saw_release: Bool, gaps_before: Size }
+pub fn Activation.is_whole(self) -> Bool { @saw_release() and @ending == :finished }
+
+data Open { number: Int, release: Tick, origin: Origin }
 
 // A `release` or a `finish` line of the trace.
 pub type Mark = release(number: Int, tick: Tick) | finish(number: Int, tick: Tick)
@@ -40,10 +47,10 @@ pub type Ledger {
 }
   // No release or finish is made up, moved, or given to another activation.
   claim every each in @open {
-    not each.saw_release or @marks.has(:release(each.number, each.release))
+    each.origin is :hidden(_) or @marks.has(:release(each.number, each.release))
   }
   claim every each in @closed {
-    (not each.saw_release or @marks.has(:release(each.number, each.release)))
+    (each.origin is :hidden(_) or @marks.has(:release(each.number, each.release)))
       and (each.ending != :finished or @marks.has(:finish(each.number, each.end)))
   }
   claim every method except [release, finish] { @marks == old @marks }
@@ -86,7 +93,7 @@ pub fn Ledger.release(edit self, tick: Tick, number: Tick, gaps_before: Size) {
   }
 
   @marks = proof_only(@marks + [Mark.release(number, tick)])
-  @admit(Open { number, release: tick, saw_release: true, gaps_before })
+  @admit(Open { number, release: tick, origin: :recorded(gaps_before) })
 }
 
 pub fn Ledger.finish(edit self, tick: Tick, number: Tick) {
@@ -104,7 +111,8 @@ pub fn Ledger.finish(edit self, tick: Tick, number: Tick) {
 }
 
 // Notes that an activation is open at the end of a gap, so those before it have finished.
-pub fn Ledger.restate(edit self, gap_start: Tick, tick: Tick, number: Tick, gaps_before: Size) {
+// `gap` is that gap's position among the trace's gaps.
+pub fn Ledger.restate(edit self, gap: Size, gap_start: Tick, tick: Tick, number: Tick) {
   claim if succeeds { not @may_skip }
 
   if @restated is some(previous) {
@@ -122,7 +130,7 @@ pub fn Ledger.restate(edit self, gap_start: Tick, tick: Tick, number: Tick, gaps
       refuse("{@name} {number} can't be open, since it was over before the gap")
     }
   } else {
-    @admit(Open { number, release: tick, saw_release: false, gaps_before })
+    @admit(Open { number, release: tick, origin: :hidden(gap) })
   }
 
   @restated = number
@@ -160,7 +168,7 @@ pub fn Ledger.unseen_count(self) -> Int {
 }
 
 fn Ledger.admit(edit self, activation: Open) {
-  proved require not activation.saw_release
+  proved require activation.origin is :hidden(_)
     or @marks.has(:release(activation.number, activation.release))
 
   number = activation.number
@@ -177,22 +185,12 @@ fn Ledger.close_oldest(edit self, end: Tick, ending: Ending) {
   proved require ending != :finished
     or (@open.first() is some(oldest) and @marks.has(:finish(oldest.number, end)))
 
-  Open { number, release, saw_release, gaps_before } =
-    @open.pop_front() else panic("an activation is open")
+  Open { number, release, origin } = @open.pop_front() else panic("an activation is open")
   var turn = release, queued_behind: Ending? = none
   if @closed.last() is some(previous) and previous.end > release {
     turn = previous.end
     queued_behind = previous.ending
   }
 
-  @closed.push(Activation {
-    number,
-    release,
-    turn,
-    end,
-    saw_release,
-    gaps_before,
-    ending,
-    queued_behind,
-  })
+  @closed.push(Activation { number, release, turn, end, origin, ending, queued_behind })
 }

@@ -3,7 +3,7 @@ import ./helpers { high, recorded, refusal }
 // Describes each activation of high, with a ? for a release that the trace doesn't show.
 fn rebuilt(trace: Str) -> List<Text> {
   recorded(trace).ledgers[high].closed.map(each => {
-    mark = if each.saw_release { "" } else { "?" }
+    mark = if each.saw_release() { "" } else { "?" }
     "#{each.number} {mark}{each.release} {each.turn} {each.end} {each.ending}"
   })
 }

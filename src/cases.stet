@@ -64,7 +64,7 @@ fn verdict_text(recording: Recording, task: TaskId, activation: Activation) -> T
 }
 
 fn period_text(activation: Activation) -> Text {
-  start = if activation.saw_release { "released at" } else { "released in the gap that ends at" }
+  start = if activation.saw_release() { "released at" } else { "released in the gap that ends at" }
   end = match activation.ending {
     :finished => "finished at"
     :lost => "lost in the gap that starts at"

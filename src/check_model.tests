@@ -10,7 +10,7 @@ import ./task_set { TaskId }
 const lengths = [15, 30, 60, 180]
 
 // Goes by the trace's own lines.
-fn doubtful_gap(bench: Bench, task: Int) -> Text? {
+fn gap_that_may_hide_miss(bench: Bench, task: Int) -> Text? {
   lines = bench.lines
   release = " release {task_names[task]} "
   hidden = bench.jobs.filter(job => job.task == task and not job.saw_release)
@@ -33,7 +33,8 @@ fn doubtful_gap(bench: Bench, task: Int) -> Text? {
 fn expected_summary(bench: Bench, task: Int) -> Text {
   summary = summary_of_jobs(bench, task)
   if summary.starts_with("FAIL") or summary.starts_with("UNKNOWN") { return summary }
-  doubtful_gap(bench, task).map(start => "UNKNOWN, the gap at {start} may hide a miss") else summary
+  gap_that_may_hide_miss(bench, task).map(start => "UNKNOWN, the gap at {start} may hide a miss")
+    else summary
 }
 
 fn summary_of_jobs(bench: Bench, task: Int) -> Text {

@@ -1,6 +1,8 @@
 // Whether each task passes, for a script that has to decide if a build is good.
 import ./activations { Activation }
 import ./cases
+import ./gaps { Gap }
+import ./hidden_misses { first_gap_that_may_hide_miss, may_hide_miss }
 import ./replay { Recording }
 import ./syntax { Tick }
 import ./task_set { TaskId }
@@ -21,7 +23,7 @@ data Check {
   unknown: Size,
   unseen: Int,
   worst: Activation?,
-  doubtful_gap: Tick?,  // the start of the earliest gap that may hide a miss
+  gap_that_may_hide_miss: Gap?,  // the earliest one
   is_cut_short: Bool,
 }
 
@@ -32,41 +34,6 @@ spec fn is_late(recording: Recording, task: TaskId, activation: Activation) -> B
 // A run stops at an arbitrary moment, so what's still open then counts only if it's already late.
 fn is_counted(recording: Recording, task: TaskId, activation: Activation) -> Bool {
   activation.ending != :cut_off or recording.verdict(task, activation) == :missed
-}
-
-// Whether the gap at `index` may hide a miss. This goes by the order of the lines, since a gap may
-// share its tick with a release on either side.
-spec fn may_hide_miss(recording: Recording, task: TaskId, index: Int) -> Bool {
-  closed = recording.ledgers[task].closed
-  hides_release = any each in closed { not each.saw_release and each.gaps_before == index }
-  follows_release = any each in closed { each.saw_release and each.gaps_before <= index }
-  precedes_release = any each in closed { each.saw_release and each.gaps_before > index }
-  opens_trace = index == 0 and recording.joined_late
-  hides_release or not (opens_trace or (follows_release and precedes_release))
-}
-
-// Returns the position of the earliest gap that may hide a miss.
-fn first_doubtful_gap(recording: Recording, task: TaskId) -> Size? {
-  claim if result is some(index) {
-    index < recording.gaps.all.size and may_hide_miss(recording, task, index)
-  }
-
-  claim every index in 0..(result else recording.gaps.all.size) {
-    not may_hide_miss(recording, task, index)
-  }
-
-  closed = recording.ledgers[task].closed
-
-  // If a release comes before the first gap that needs one, all is well up to the last release.
-  var index: Size = if recording.joined_late { 1 } else { 0 }
-  released = closed.filter_map(each => if each.saw_release { each.gaps_before } else { none })
-  if released.any(count => count <= index) and released.max() is some(last) {
-    index = max(index, last)
-  }
-
-  hidden = closed.filter_map(each => if each.saw_release { none } else { each.gaps_before })
-  if hidden.min() is some(first) { index = min(index, first) }
-  if index < recording.gaps.all.size { index } else { none }
 }
 
 fn check(recording: Recording, task: TaskId) -> Check {
@@ -120,7 +87,8 @@ fn check(recording: Recording, task: TaskId) -> Check {
     unknown,
     unseen: ledger.unseen_count(),
     worst: cases.slowest(counted),
-    doubtful_gap: first_doubtful_gap(recording, task).map(index => recording.gaps.all[index].start),
+    gap_that_may_hide_miss: first_gap_that_may_hide_miss(recording, task)
+      .map(index => recording.gaps.all[index]),
     is_cut_short: recording.is_cut_short,
   }
 }
@@ -128,7 +96,7 @@ fn check(recording: Recording, task: TaskId) -> Check {
 fn Check.outcome(self) -> Outcome {
   if @missed > 0 { return :failed }
   if @unknown > 0 or @unseen > 0 { return :unknown }
-  if @doubtful_gap is some(start) { return :gap_may_hide_miss(start) }
+  if @gap_that_may_hide_miss is some(gap) { return :gap_may_hide_miss(gap.start) }
   if @is_cut_short { return :cut_short }
   if @met > 0 { :passed } else { :nothing_to_check }
 }

@@ -80,26 +80,30 @@ test "a gap between two releases, or one that opens the trace, needn't stop a ta
     == ("PASS, 1 of 1 met the deadline of 10, worst 2 (#7)", true)
 }
 
-fn doubted(start: Int) -> (Text, Bool) { ("UNKNOWN, the gap at {start} may hide a miss", false) }
+fn may_hide_miss_at(start: Int) -> (Text, Bool) {
+  ("UNKNOWN, the gap at {start} may hide a miss", false)
+}
 
 test "a gap after a task's last release, or before its first, may hide a miss" {
-  expect checked("{one_met}; 6 gap; 1000000 end") == doubted(6)
-  expect checked("{one_met}; 6 gap; 6 resume idle; 7 gap; 9 resume idle") == doubted(6)
-  expect checked("{two_open}; 22 gap; 24 state open high 2; 24 resume high; 30 end") == doubted(22)
+  expect checked("{one_met}; 6 gap; 1000000 end") == may_hide_miss_at(6)
+  expect checked("{one_met}; 6 gap; 6 resume idle; 7 gap; 9 resume idle") == may_hide_miss_at(6)
+  expect checked("{two_open}; 22 gap; 24 state open high 2; 24 resume high; 30 end")
+    == may_hide_miss_at(22)
   expect checked("1 switch idle; 2 gap; 5 resume high; 6 release high 7; 7 finish high 7; 8 gap")
-    == doubted(2)
+    == may_hide_miss_at(2)
 }
 
 test "a gap on the tick of a release is on the side that its line is" {
   expect checked("{one_met}; 20 gap; 20 resume high; 20 release high 2").1
-  expect checked("{two_open}; 20 gap; 20 state open high 2; 20 resume high") == doubted(20)
+  expect checked("{two_open}; 20 gap; 20 state open high 2; 20 resume high") == may_hide_miss_at(20)
 }
 
 test "a gap that hides a release may hide a miss, wherever it is" {
-  expect checked("0 gap; 5 state open high 1; 5 resume high; 6 release high 2") == doubted(0)
+  expect checked("0 gap; 5 state open high 1; 5 resume high; 6 release high 2")
+    == may_hide_miss_at(0)
   expect checked(
     "{one_met}; 6 gap; 9 resume high; 9 gap; 9 state open high 2; 9 resume high; 9 release high 3"
-  ) == doubted(9)
+  ) == may_hide_miss_at(9)
 }
 
 test "only a gap that's the first event, and has its resume, opens the trace" {
@@ -112,7 +116,7 @@ test "only a gap that's the first event, and has its resume, opens the trace" {
     "3 gap; 3 resume idle; 3 gap; 5 resume idle",
   )
 
-  expect checked(trace) == doubted(3)
+  expect checked(trace) == may_hide_miss_at(3)
 }
 
 test "a recorded miss fails the task, whatever the gaps hide" {

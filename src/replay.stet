@@ -337,7 +337,10 @@ fn Replay.restate(edit self, gap_start: Tick, fact: Fact) {
   proved require @gap_start() == gap_start
 
   match fact {
-    :open(task, number) => @ledgers[task].restate(gap_start, @now, number, @gaps.all.size)
+    :open(task, number) => {
+      gap = @gaps.all.size  // This gap isn't in the list until it's over.
+      @ledgers[task].restate(gap, gap_start, @now, number)
+    }
     :holds(task, lock) => @locks.acquire(@set, @now, task, @locks.named(lock))
     :waits(task, lock) => {
       @sleeps.check_awake(@set, task)

@@ -10,7 +10,7 @@ pub fn verdict(activation: Activation, deadline: Tick, gaps: Gaps) -> Verdict {
   // deadline.
   spec took = activation.end - activation.release
   claim (result == :met)
-    == (activation.saw_release
+    == (activation.origin is :recorded(_)
       and activation.ending == :finished
       and took <= deadline
       and every gap in gaps.all { gap.end < activation.release or activation.end < gap.start })
