@@ -65,8 +65,7 @@ pub type Replay {
   now: Tick = 0,  // the tick of the latest line
   processor: Processor = Processor(),
   gaps: Gaps = Gaps(),
-  opened_with_gap: Bool = false,
-  has_resumed: Bool = false,
+  joined_late: Bool = false,  // The first event is a gap, and the trace hasn't ended in that gap.
   pub readonly is_cut_short: Bool = false,
   phase: Phase = :not_started,
 }
@@ -164,7 +163,7 @@ pub fn Replay.add_line(edit self, line: [u8]) {
   }
 
   (tick, event) = events.parse_line(line, @set) else return
-  if @phase is :not_started { @opened_with_gap = event is :gap }
+  if @phase is :not_started { @joined_late = event is :gap }
   @advance_to(tick)
   if @gap_start() is some(start) { @apply_in_gap(start, event) } else { @apply(event) }
 }
@@ -210,8 +209,20 @@ pub fn Replay.finish(take self) -> Recording? {
 
   if @phase is :not_started { return none }
   if @phase is not :ended { @end() }
-  joined_late = @opened_with_gap and @has_resumed
-  Replay { set, ledgers, locks, sleeps, start, now, processor, gaps, is_cut_short, .. } = take self
+  Replay {
+    set,
+    ledgers,
+    locks,
+    sleeps,
+    start,
+    now,
+    processor,
+    gaps,
+    joined_late,
+    is_cut_short,
+    ..,
+  } = take self
+
   Recording {
     set,
     ledgers,
@@ -362,13 +373,17 @@ fn Replay.resume(edit self, gap_start: Tick, task: TaskId?) {
   for edit ledger in @ledgers.items { ledger.resume(gap_start) }
   @gaps.add(Gap { start: gap_start, end: @now })
   @processor.switch(@now, task)
-  @has_resumed = true
   @phase = :recording
 }
 
 fn Replay.end(edit self) {
   gap_start = @gap_start()
-  if gap_start is some(start) { @gaps.add(Gap { start, end: @now }) }
+  if gap_start is some(start) {
+    // A recorder that never came back from its first gap didn't join anything.
+    if @gaps.all.is_empty() { @joined_late = false }
+    @gaps.add(Gap { start, end: @now })
+  }
+
   for edit ledger in @ledgers.items { ledger.end(@now, gap_start) }
   @sleeps.cut_off(@locks, @now)
   @phase = :ended
