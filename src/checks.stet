@@ -8,13 +8,13 @@ import ./syntax { Tick }
 import ./task_set { TaskId }
 import ./wording { response_text }
 
-type Outcome =
-  | passed
-  | failed
-  | unknown  // No miss was recorded, but a gap touched an activation, or hid a whole one.
+type Outcome = passed | failed | unknown(Doubt) | nothing_to_check
+
+// Why a task with no recorded miss can't pass.
+type Doubt =
+  | activations_in_gaps  // A gap touched an activation, or hid a whole one.
   | gap_may_hide_miss(start: Tick)
   | cut_short
-  | nothing_to_check
 
 // What one task's counted activations come to.
 data Check {
@@ -42,8 +42,9 @@ fn check(recording: Recording, task: TaskId) -> Check {
   // A task fails exactly when one of its activations was seen open past its deadline.
   claim (result.outcome() == :failed) == any each in closed { is_late(recording, task, each) }
 
-  // It's unknown only on account of an activation that's over, and that the trace doesn't settle.
-  claim if result.outcome() == :unknown {
+  // Its activations are in doubt only on account of one that's over, and that the trace doesn't
+  // settle.
+  claim if result.outcome() == :unknown(:activations_in_gaps) {
     recording.ledgers[task].unseen_count() > 0 or any each in closed {
       each.ending != :cut_off and recording.verdict(task, each) == :unknown
     }
@@ -95,9 +96,9 @@ fn check(recording: Recording, task: TaskId) -> Check {
 
 fn Check.outcome(self) -> Outcome {
   if @missed > 0 { return :failed }
-  if @unknown > 0 or @unseen > 0 { return :unknown }
-  if @gap_that_may_hide_miss is some(gap) { return :gap_may_hide_miss(gap.start) }
-  if @is_cut_short { return :cut_short }
+  if @unknown > 0 or @unseen > 0 { return :unknown(:activations_in_gaps) }
+  if @gap_that_may_hide_miss is some(gap) { return :unknown(:gap_may_hide_miss(gap.start)) }
+  if @is_cut_short { return :unknown(:cut_short) }
   if @met > 0 { :passed } else { :nothing_to_check }
 }
 
@@ -150,10 +151,10 @@ fn Check.summary(self, deadline: Int) -> Text {
   match @outcome() {
     :passed => "PASS, {@met} of {counted} met the deadline of {deadline}{worst}"
     :failed => "FAIL, {@missed} of {counted} missed the deadline of {deadline}{worst}"
-    :unknown =>
+    :unknown(:activations_in_gaps) =>
       "UNKNOWN, {@met} met the deadline of {deadline}, {@unknown} unknown, {@unseen} unseen{worst}"
-    :gap_may_hide_miss(start) => "UNKNOWN, the gap at {start} may hide a miss"
-    :cut_short => "UNKNOWN, the trace was cut short"
+    :unknown(:gap_may_hide_miss(start)) => "UNKNOWN, the gap at {start} may hide a miss"
+    :unknown(:cut_short) => "UNKNOWN, the trace was cut short"
     :nothing_to_check => "no activations to check"
   }
 }
