@@ -15,7 +15,7 @@ pub data Chain {
 // The lock that stops `task` at `tick`. A task isn't stopped by a lock that has come free.
 pub spec fn blocker(locks: Locks, task: TaskId, tick: Tick) -> Link? {
   lock = try (try locks.wanted.get(task)).at(tick)
-  Link { lock, holder: try (try locks.holder.get(lock)).at(tick) }
+  Link { lock, holder: try (try locks.holder.get(Int(lock))).at(tick) }
 }
 
 // The task that's reached by following the first `count` links.

@@ -18,8 +18,8 @@ pub fn find(recording: Recording, tasks: [TaskId]) -> List<Hazard> {
     for (lock, reason), tally in tallies(recording, task) {
       hazards.push(Hazard {
         task: recording.set.tasks[task].name,
-        lock: recording.locks.names[lock],
-        reason: recording.sleeps.reason_names[reason],
+        lock: recording.locks.name(lock),
+        reason: recording.sleeps.reason_name(reason),
         tally,
       })
     }

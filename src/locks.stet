@@ -1,15 +1,15 @@
 // Who held each lock at each tick, and who waited for it.
 import ./history { History }
 import ./holdings { Holdings }
+import ./names { Names }
 import ./syntax { Tick, refuse }
 import ./task_set { TaskId, TaskSet }
 
-pub type LockId = index of Locks.names
+pub type LockId = index of Locks.holder
 
 pub type Locks {
-  pub readonly names: List<Text> = [],
-  ids: Map<Text, LockId> = Map(),
-  pub readonly holder: SideTable<LockId, History<TaskId?>> = SideTable.new(),
+  names: Names = Names(),
+  pub readonly holder: List<History<TaskId?>> = [],
   pub readonly wanted: SideTable<TaskId, History<LockId?>>,
   pub readonly held: SideTable<TaskId, Holdings>,
 }
@@ -23,13 +23,12 @@ pub fn Locks.new(set: TaskSet) -> Locks {
 
 // Returns the id of the lock with this name. A lock exists from the first time that it's named.
 pub fn Locks.named(edit self, name: Str) -> LockId {
-  if @ids.get(name) is some(id) { return id }
-  id = LockId(@names.size)
-  @names.push(name)
-  @ids[name] = id
-  @holder.push(History<TaskId?>.new(none))
-  id
+  lock = LockId(@names.number(name))
+  if Int(lock) == @holder.size { @holder.push(History<TaskId?>.new(none)) }
+  lock
 }
+
+pub fn Locks.name(self, lock: LockId) -> Str { @names.name(u32(Int(lock))) }
 
 pub fn Locks.is_free(self, lock: LockId) -> Bool { @holder[lock].latest() is none }
 
@@ -39,7 +38,7 @@ pub fn Locks.is_waiting_for(self, task: TaskId, lock: LockId) -> Bool {
 
 pub fn Locks.acquire(edit self, set: TaskSet, tick: Tick, task: TaskId, lock: LockId) {
   if @holder[lock].latest() is some(holder) {
-    refuse("{@names[lock]} is held by {set.tasks[holder].name}")
+    refuse("{@name(lock)} is held by {set.tasks[holder].name}")
   }
 
   @holder[lock].set(tick, task)
@@ -48,7 +47,7 @@ pub fn Locks.acquire(edit self, set: TaskSet, tick: Tick, task: TaskId, lock: Lo
 
 // Locks may be unlocked in any order.
 pub fn Locks.unlock(edit self, set: TaskSet, tick: Tick, task: TaskId, lock: LockId) {
-  if @holder[lock].latest() != task { refuse("{set.tasks[task].name} doesn't hold {@names[lock]}") }
+  if @holder[lock].latest() != task { refuse("{set.tasks[task].name} doesn't hold {@name(lock)}") }
   @holder[lock].set(tick, none)
   @held[task].remove(tick, lock)
 }
@@ -62,7 +61,7 @@ pub fn Locks.wait(edit self, set: TaskSet, tick: Tick, task: TaskId, lock: LockI
 
 pub fn Locks.end_wait(edit self, set: TaskSet, tick: Tick, task: TaskId, lock: LockId) {
   if not @is_waiting_for(task, lock) {
-    refuse("{set.tasks[task].name} isn't waiting for {@names[lock]}")
+    refuse("{set.tasks[task].name} isn't waiting for {@name(lock)}")
   }
 
   @wanted[task].set(tick, none)
@@ -70,7 +69,7 @@ pub fn Locks.end_wait(edit self, set: TaskSet, tick: Tick, task: TaskId, lock: L
 
 pub fn Locks.check_not_waiting(self, set: TaskSet, task: TaskId) {
   if @wanted[task].latest() is some(lock) {
-    refuse("{set.tasks[task].name} is still waiting for {@names[lock]}")
+    refuse("{set.tasks[task].name} is still waiting for {@name(lock)}")
   }
 }
 

@@ -1,21 +1,28 @@
 // Who had the processor at each tick.
 import ./history { History }
+import ./names { Names }
 import ./syntax { Tick, refuse }
 import ./task_set { TaskId }
 
-pub type InterruptId = index of Processor.interrupt_names
+pub type InterruptId = distinct u32
 
 pub type Owner = task(TaskId) | interrupt(InterruptId) | idle | gap
 
 pub type Processor {
   pub readonly owners: History<Owner>,
-  pub readonly interrupt_names: List<Text> = [],
-  interrupt_ids: Map<Text, InterruptId> = Map(),
+  interrupt_names: Names = Names(),
   dispatched: Owner = :idle,       // This runs whenever no interrupt does.
   nested: List<InterruptId> = [],  // The innermost interrupt is last.
 }
 
 pub fn Processor.new() -> Processor { Processor { owners: History(Owner.idle) } }
+
+// Returns every interrupt, in the order that the trace first names them.
+pub fn Processor.interrupts(self) -> List<InterruptId> {
+  List.filled_by(@interrupt_names.count(), number => InterruptId(u32(number)))
+}
+
+pub fn Processor.interrupt_name(self, id: InterruptId) -> Str { @interrupt_names.name(u32(id)) }
 
 // Whether it's known what's running, as it isn't in a gap.
 pub spec fn Processor.is_known(self) -> Bool { @dispatched != :gap and @owners.latest() != :gap }
@@ -27,15 +34,14 @@ pub fn Processor.switch(edit self, tick: Tick, task: TaskId?) {
 }
 
 pub fn Processor.enter(edit self, tick: Tick, name: Str) {
-  id = @interrupt_ids.get_or_insert(name, InterruptId(@interrupt_names.size))
-  if Int(id) == @interrupt_names.size { @interrupt_names.push(name) }
+  id = InterruptId(@interrupt_names.number(name))
   if @nested.has(id) { refuse("{name} was already entered, and hasn't exited") }
   @nested.push(id)
   @record_owner(tick)
 }
 
 pub fn Processor.exit(edit self, tick: Tick, name: Str) {
-  if not (@nested.last() is some(id) and @interrupt_names[id] == name) {
+  if not (@nested.last() is some(id) and @interrupt_name(id) == name) {
     refuse("{name} isn't the innermost interrupt in progress")
   }
 

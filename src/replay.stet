@@ -109,13 +109,14 @@ spec fn adds_marks(before: [Ledger], after: [Ledger], tick: Tick, event: Event) 
 // Whether `after` is what a line at `at` makes of the sleeps in `before`. Earlier ticks don't
 // change.
 spec fn updates_sleeps(before: Sleeps, after: Sleeps, at: Tick, event: Event) -> Bool {
-  before.reason_names.is_prefix_of(after.reason_names) and every task: TaskId {
+  names = after.reason_names.in_order()
+  before.reason_names.in_order().is_prefix_of(names) and every task: TaskId {
     every tick: Tick {
       reason = after.at(task, tick)
       match event {
         _ if tick < at => reason == before.at(task, tick)
         :sleep(sleeper, name) | :state(:sleeps(sleeper, name)) if sleeper == task =>
-          reason is some(id) and after.reason_names.get(Int(id)) == name
+          reason is some(id) and names.get(Int(id)) == name
         :wake(sleeper) if sleeper == task => reason is none
         :gap | :end => reason is none
         else => reason == before.at(task, tick)
@@ -200,7 +201,7 @@ pub fn Replay.finish(take self) -> Recording? {
   }
 
   claim if result is some(recording) {
-    recording.sleeps.reason_names == old @sleeps.reason_names and every task: TaskId {
+    identical(recording.sleeps.reason_names, old @sleeps.reason_names) and every task: TaskId {
       every tick in 0..recording.end {
         recording.sleeps.at(task, tick) == (old @sleeps).at(task, tick)
       }
@@ -307,7 +308,7 @@ fn Replay.apply_lock_call(edit self, call: LockCall, task: TaskId, lock: LockId)
     :wait => {
       @check_running(task)
       if @locks.is_free(lock) {
-        refuse("{@locks.names[lock]} is free, so there is nothing to wait for")
+        refuse("{@locks.name(lock)} is free, so there is nothing to wait for")
       }
 
       @locks.wait(@set, @now, task, lock)

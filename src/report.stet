@@ -3,7 +3,7 @@ import unicode { Align }
 import ./cases
 import ./episodes { Episode }
 import ./hazards { Hazard }
-import ./processor { InterruptId, Owner }
+import ./processor { Owner }
 import ./replay { Recording }
 import ./task_set { TaskId }
 import ./verdicts { Verdict }
@@ -27,7 +27,7 @@ pub fn write<E>(recording: Recording, contents: Contents, print: fn([u8]) fails 
 
 fn processor_time(recording: Recording) -> Text {
   var owners = recording.set.most_urgent_first().map(id => Owner.task(id))
-  for id: InterruptId, _ in recording.processor.interrupt_names { owners.push(:interrupt(id)) }
+  for id in recording.processor.interrupts() { owners.push(:interrupt(id)) }
   owners.extend([Owner.idle, Owner.gap])
 
   usage = processor.usage(recording.processor.owners, recording.start, recording.end)

@@ -2,11 +2,12 @@
 import ./history { History }
 import ./holdings { View }
 import ./locks { Locks }
+import ./names { Names }
 import ./syntax { Tick, refuse }
 import ./task_set { TaskId, TaskSet }
 
 // What a task sleeps on, such as a transfer or a timer.
-pub type ReasonId = index of Sleeps.reason_names
+pub type ReasonId = distinct u32
 
 // If the `sleep` line was lost in a gap, the tick is where that gap ends.
 pub data Start { tick: Tick, saw_sleep: Bool }
@@ -23,14 +24,14 @@ pub data Sleep {
 pub fn Sleep.ticks(self) -> Tick { @end - @start }
 
 pub type Sleeps {
-  pub readonly reason_names: List<Text> = [],
-  reason_ids: Map<Text, ReasonId> = Map(),
+  pub readonly reason_names: Names = Names(),
   pub readonly reason: SideTable<TaskId, History<ReasonId?>>,  // This is none while it's awake.
   latest_start: SideTable<TaskId, Start>,
   pub readonly with_locks: SideTable<TaskId, List<Sleep>>,  // in order of time
 }
-  claim every name, id in @reason_ids { @reason_names.get(Int(id)) == name }
-  claim every method { (old @reason_names).is_prefix_of(@reason_names) }
+  claim every method {
+    (old @reason_names).in_order().is_prefix_of(@reason_names.in_order())
+  }
 
 pub fn Sleeps.new(set: TaskSet) -> Sleeps {
   Sleeps {
@@ -39,6 +40,8 @@ pub fn Sleeps.new(set: TaskSet) -> Sleeps {
     with_locks: SideTable.filled(set.tasks, List<Sleep>()),
   }
 }
+
+pub fn Sleeps.reason_name(self, reason: ReasonId) -> Str { @reason_names.name(u32(reason)) }
 
 // What `task` is asleep on at `tick`, if anything.
 pub spec fn Sleeps.at(self, task: TaskId, tick: Tick) -> ReasonId? {
@@ -52,9 +55,8 @@ pub spec fn Sleeps.is_up_to(self, now: Tick) -> Bool {
 
 pub fn Sleeps.begin(edit self, set: TaskSet, start: Start, task: TaskId, name: Str) {
   @check_awake(set, task)
-  id = @reason_ids.get_or_insert(name, ReasonId(@reason_names.size))
-  if Int(id) == @reason_names.size { @reason_names.push(name) }
-  @reason[task].set(start.tick, id)
+  reason = ReasonId(@reason_names.number(name))
+  @reason[task].set(start.tick, reason)
   @latest_start[task] = start
 }
 
@@ -66,7 +68,7 @@ pub fn Sleeps.wake(edit self, set: TaskSet, locks: Locks, tick: Tick, task: Task
 // Ends every sleep, at a gap or at the end of the trace. The locks mustn't be forgotten yet.
 pub fn Sleeps.cut_off(edit self, locks: Locks, tick: Tick) {
   proved require @is_up_to(tick)
-  claim @is_up_to(tick) and @reason_names == old @reason_names
+  claim @is_up_to(tick) and identical(@reason_names, old @reason_names)
   claim every task: TaskId {
     every t: Tick {
       @at(task, t) == if t < tick { (old self).at(task, t) } else { none }
@@ -98,6 +100,6 @@ fn Sleeps.end(edit self, locks: Locks, tick: Tick, task: TaskId, saw_wake: Bool)
 
 pub fn Sleeps.check_awake(self, set: TaskSet, task: TaskId) {
   if @reason[task].latest() is some(id) {
-    refuse("{set.tasks[task].name} is asleep on {@reason_names[id]}")
+    refuse("{set.tasks[task].name} is asleep on {@reason_name(id)}")
   }
 }

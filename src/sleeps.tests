@@ -5,7 +5,7 @@ fn reasons(trace: Str) -> Text {
   recording = recorded(trace)
   names = List.filled_by(recording.end, tick => {
     id = recording.sleeps.reason[high].at(tick) else return "-"
-    "{recording.sleeps.reason_names[id]}"
+    "{recording.sleeps.reason_name(id)}"
   })
 
   names.join(" ")

@@ -22,7 +22,7 @@ pub fn task_name(recording: Recording, task: TaskId) -> Str { recording.set.task
 pub fn owner_name(recording: Recording, owner: Owner) -> Text {
   match owner {
     :task(id) => "task {task_name(recording, id)}"
-    :interrupt(id) => "interrupt {recording.processor.interrupt_names[id]}"
+    :interrupt(id) => "interrupt {recording.processor.interrupt_name(id)}"
     :idle => "idle"
     :gap => "trace gap"
   }
@@ -37,26 +37,26 @@ pub fn cause_text(recording: Recording, task: TaskId, cause: Cause) -> Text {
     :preempted(by) => "behind {task_name(recording, by)}, of equal priority"
     :passed_over(by, holding) =>
       "ready, but less urgent {task_name(recording, by)} ran{holding_text(recording, holding)}"
-    :interrupted(by) => "interrupted by {recording.processor.interrupt_names[by]}"
+    :interrupted(by) => "interrupted by {recording.processor.interrupt_name(by)}"
     :idle => "ready, but the processor was idle"
     :blocked(chain, meanwhile) =>
       "{chain_text(recording, chain)}; {meanwhile_text(recording, chain, meanwhile)}"
     :behind_sleeper(chain, on) =>
-      "{chain_text(recording, chain)}, which is asleep on {recording.sleeps.reason_names[on]}"
+      "{chain_text(recording, chain)}, which is asleep on {recording.sleeps.reason_name(on)}"
     :deadlocked(chain) => "{chain_text(recording, chain)}; deadlock"
-    :asleep(on) => "asleep on {recording.sleeps.reason_names[on]}"
+    :asleep(on) => "asleep on {recording.sleeps.reason_name(on)}"
     :gap => "unknown, in a trace gap"
   }
 }
 
 fn holding_text(recording: Recording, locks: [LockId]) -> Text {
   if locks.is_empty() { return "" }
-  ", holding {locks.map(lock => recording.locks.names[lock]).join(" and ")}"
+  ", holding {locks.map(lock => recording.locks.name(lock)).join(" and ")}"
 }
 
 fn chain_text(recording: Recording, chain: [Link]) -> Text {
   links = chain.map(link => {
-    "needs {recording.locks.names[link.lock]}, held by {task_name(recording, link.holder)}"
+    "needs {recording.locks.name(link.lock)}, held by {task_name(recording, link.holder)}"
   })
 
   links.join(", which ")
