@@ -1,11 +1,10 @@
 // Picks the worst activations, and explains each.
-import unicode
 import ./activations { Activation }
 import ./causes { Step, is_true_of }
 import ./replay { Recording }
 import ./syntax { Tick }
 import ./task_set { TaskId }
-import ./wording { cause_table, cause_text, response_text, task_name }
+import ./wording { cause_table, cause_text, indented_table, response_text, task_name }
 
 spec fn took(activation: Activation) -> Int { activation.end - activation.release }
 
@@ -116,10 +115,10 @@ spec fn is_true_throughout(recording: Recording, task: TaskId, turn: Tick, step:
 }
 
 pub fn timeline(recording: Recording, task: TaskId, activation: Activation) -> Text {
-  var rows: List<List<Text>> = [["", "from", "to", "ticks"]]
+  var rows: List<List<Text>> = [["from", "to", "ticks"]]
   for Step { start, end, cause } in timeline_steps(recording, task, activation) {
-    rows.push(["", "{start}", "{end}", "{end - start}", cause_text(recording, task, cause)])
+    rows.push(["{start}", "{end}", "{end - start}", cause_text(recording, task, cause)])
   }
 
-  unicode.format_table(rows, [:left, :right, :right, :right])
+  indented_table(rows, [:right, :right, :right, :left])
 }

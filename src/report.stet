@@ -7,7 +7,7 @@ import ./processor { Owner }
 import ./replay { Recording }
 import ./task_set { TaskId }
 import ./verdicts { Verdict }
-import ./wording { owner_name, response_text, share_table, task_name, ticks }
+import ./wording { indented_table, owner_name, response_text, share_table, task_name, ticks }
 
 // What to put in the report.
 pub data Contents {
@@ -43,9 +43,8 @@ fn processor_time(recording: Recording) -> Text {
 
 fn deadlines(recording: Recording, tasks: [TaskId]) -> Text {
   var rows: List<List<Text>> = [
-    ["", "task", "priority", "deadline", "met", "missed", "unknown", "unseen", "worst"],
+    ["task", "priority", "deadline", "met", "missed", "unknown", "unseen", "worst"],
   ]
-
   for id in tasks {
     task = recording.set.tasks[id]
     ledger = recording.ledgers[id]
@@ -53,13 +52,13 @@ fn deadlines(recording: Recording, tasks: [TaskId]) -> Text {
     counts = Verdict.all.map(verdict => "{verdicts.count(each => each == verdict)}")
     worst = cases.slowest(ledger.closed).map(each => response_text(each)) else "-"
     rows.push(
-      ["", task.name, "{task.priority}", "{task.deadline}"]
+      [task.name, "{task.priority}", "{task.deadline}"]
         + counts
         + ["{ledger.unseen_count()}", worst]
     )
   }
 
-  "DEADLINES\n" + unicode.format_table(rows, [Align.left, Align.left] + List.filled(7, Align.right))
+  "DEADLINES\n" + indented_table(rows, [Align.left] + List.filled(7, Align.right))
 }
 
 fn write_worst_cases<E>(recording: Recording, contents: Contents, print: fn([u8]) fails E) {
@@ -73,31 +72,27 @@ fn write_worst_cases<E>(recording: Recording, contents: Contents, print: fn([u8]
 }
 
 fn write_episodes<E>(recording: Recording, contents: Contents, print: fn([u8]) fails E) {
-  var rows: List<List<Text>> = [["", "task", "episodes", "ticks lost", "worst"]]
+  var rows: List<List<Text>> = [["task", "episodes", "ticks lost", "worst"]]
   var shown = List<Episode>()
   for task in contents.tasks {
     found = episodes.worst_first(episodes.find(recording, task))
     worst = found.first() else continue
     lost = found.sum(episode => episode.delay)
-    rows.push(["", task_name(recording, task), "{found.size}", "{lost}", "{worst.delay}"])
+    rows.push([task_name(recording, task), "{found.size}", "{lost}", "{worst.delay}"])
     shown.extend(found.first_items(contents.episode_count))
   }
 
   print("\nDELAYS BY LESS URGENT WORK\n")
   if rows.size == 1 { return print("none\n") }
-  print(unicode.format_table(rows, [:left, :left, :right, :right, :right]))
+  print(indented_table(rows, [:left, :right, :right, :right]))
   for episode in shown { print("\n{episodes.explain(recording, episode)}") }
 }
 
 fn hazard_table(found: [Hazard]) -> Text {
-  var rows: List<List<Text>> = [
-    ["", "task", "lock", "asleep on", "sleeps", "ticks", "longest", "from"],
-  ]
-
+  var rows: List<List<Text>> = [["task", "lock", "asleep on", "sleeps", "ticks", "longest", "from"]]
   for Hazard { task, lock, reason, tally } in found {
     longest = "{tally.longest.ticks()}{if tally.longest.is_whole { "" } else { "+" }}"
     rows.push([
-      "",
       task,
       lock,
       reason,
@@ -109,5 +104,5 @@ fn hazard_table(found: [Hazard]) -> Text {
   }
 
   "SLEEPS WITH A LOCK HELD\n"
-    + unicode.format_table(rows, List.filled(4, Align.left) + List.filled(4, Align.right))
+    + indented_table(rows, List.filled(3, Align.left) + List.filled(4, Align.right))
 }

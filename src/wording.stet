@@ -1,5 +1,5 @@
 // The words and tables that the report's sections share.
-import unicode
+import unicode { Align }
 import ./activations { Activation }
 import ./causes { Cause }
 import ./chains { Link }
@@ -73,15 +73,22 @@ fn meanwhile_text(recording: Recording, chain: [Link], owner: Owner) -> Text {
   }
 }
 
+// Lines up the rows in columns, indented under their heading. The indent goes into each row's first
+// cell, since adding it afterward would copy the whole text, and a timeline can be huge.
+pub fn indented_table(take rows: List<List<Text>>, alignments: [Align]) -> Text {
+  for edit row in rows { row[0].insert(0, "  ") }
+  unicode.format_table(rows, alignments)
+}
+
 // Lays out parts of a total, each with its percentage and its label.
 pub fn share_table(shares: [(Int, Text)], total: Int) -> Text {
   rows = shares.map(((part, label)) => {
     percent = if total == 0 { "-" } else { "{(100.0 * F64(part) / F64(total)).to_fixed(1)}%" }
-    row: List<Text> = ["", "{part}", percent, label]  // The empty cell indents the row.
+    row: List<Text> = ["{part}", percent, label]
     row
   })
 
-  unicode.format_table(rows, [:left, :right, :right])
+  indented_table(rows, [:right, :right, :left])
 }
 
 // The largest share comes first.
