@@ -55,6 +55,7 @@ None.
 - Whether a gap lies between two `release` lines goes by the order of the lines, even on one tick.
 
 ### The report
+- Numbers are printed without commas, except the count of gaps, as in `1200 ticks` and `1,000 gaps`.
 - Worst cases are ranked by the response that was seen, even a lower bound. Of equal cases, equal
   episodes, or equally long sleeps in one row, the earliest comes first.
 - A sleep with a lock held counts even if it has no ticks. If the trace stops between its

@@ -323,3 +323,10 @@ test "an interrupt, a lock and what's slept on may share a name, and are kept ap
 
     """)
 }
+
+test "a count of ticks has no commas, though the count of gaps does" with scenarios {
+  gaps = "0 gap\n0 resume log\n".repeat(1000)
+  report = run_piped(log_pitch, "{gaps}0 release pitch 1\n1200 end\n").stdout
+  expect report.contains("\n1200 ticks, from 0 to 1200, with 1,000 gaps\n")
+  expect report.contains("\npitch #1: lost 1200 ticks to less urgent work")
+}
