@@ -7,7 +7,9 @@ import ./processor { Owner }
 import ./replay { Recording }
 import ./task_set { TaskId }
 import ./verdicts { Verdict }
-import ./wording { indented_table, owner_name, response_text, share_table, task_name, ticks }
+import ./wording {
+  indented_table, length_text, owner_name, response_text, share_table, task_name, ticks,
+}
 
 // What to put in the report.
 pub data Contents {
@@ -34,7 +36,7 @@ fn processor_time(recording: Recording) -> Text {
   total = recording.end - recording.start
   "PROCESSOR TIME\n"
     + "{ticks(total)}, from {recording.start} to {recording.end}, "
-    + "with {recording.gaps.all.size.with_noun("gap", "gaps")}\n"
+    + "with {recording.gaps.all.size.with_noun("gap")}\n"
     + share_table(
       owners.map(owner => (usage.get(owner) else 0, owner_name(recording, owner))),
       total,
@@ -91,7 +93,7 @@ fn write_episodes<E>(recording: Recording, contents: Contents, print: fn([u8]) f
 fn hazard_table(found: [Hazard]) -> Text {
   var rows: List<List<Text>> = [["task", "lock", "asleep on", "sleeps", "ticks", "longest", "from"]]
   for Hazard { task, lock, reason, tally } in found {
-    longest = "{tally.longest.ticks()}{if tally.longest.is_whole { "" } else { "+" }}"
+    longest = length_text(tally.longest.ticks(), tally.longest.is_whole)
     rows.push([
       task,
       lock,

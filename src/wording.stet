@@ -6,15 +6,19 @@ import ./chains { Link }
 import ./locks { LockId }
 import ./processor { Owner }
 import ./replay { Recording }
+import ./syntax { Tick }
 import ./task_set { TaskId }
 
-pub fn ticks(count: Int) -> Text {
-  if count == 1 { "1 tick" } else { "{count} ticks" }
+// `with_noun` would write "1,200 ticks", but ticks are printed as the trace has them.
+pub fn ticks(count: Int) -> Text { count.with_noun("tick").replace(",", "") }
+
+// A + marks a length that may be more than the trace shows, since its start or end wasn't recorded.
+pub fn length_text(length: Tick, is_whole: Bool) -> Text {
+  if is_whole { "{length}" } else { "{length}+" }
 }
 
-// A + marks a response that may be longer than the trace shows.
 pub fn response_text(activation: Activation) -> Text {
-  "{activation.response()}{if activation.is_whole() { "" } else { "+" }}"
+  length_text(activation.response(), activation.is_whole())
 }
 
 pub fn task_name(recording: Recording, task: TaskId) -> Str { recording.set.tasks[task].name }
