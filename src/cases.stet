@@ -4,7 +4,7 @@ import ./causes { Step, is_true_of }
 import ./replay { Recording }
 import ./syntax { Tick }
 import ./task_set { TaskId }
-import ./wording { cause_table, cause_text, indented_table, response_text, task_name }
+import ./wording { cause_table, cause_text, indented_table, response_text }
 
 spec fn took(activation: Activation) -> Int { activation.end - activation.release }
 
@@ -42,7 +42,7 @@ pub fn worst(activations: [Activation], count: Size) -> List<Activation> {
 pub fn explain(recording: Recording, task: TaskId, activation: Activation) -> Text {
   shares = causes.shares(recording, task, activation)
   running = shares.get(:running) else 0
-  "{task_name(recording, task)} #{activation.number}: {verdict_text(recording, task, activation)}\n"
+  "{recording.set.name(task)} #{activation.number}: {verdict_text(recording, task, activation)}\n"
     + "  {period_text(activation)}\n"
     + "  response {response_text(activation)} = {running} running + {activation.response() - running} waiting\n"
     + cause_table(recording, task, shares)

@@ -5,7 +5,7 @@ fn chain_at(trace: Str, tick: Tick) -> Text {
   recording = recorded("{trace}; 99 end")
   chain = follow(recording.locks, high, recording.processor.owners.at(tick), tick, 99)
   links = chain.links.map(link => {
-    "{recording.locks.name(link.lock)}:{recording.set.tasks[link.holder].name} "
+    "{recording.locks.name(link.lock)}:{recording.set.name(link.holder)} "
   })
 
   "{links.join("")}{if chain.is_deadlock { "deadlock " } else { "" }}until {chain.end}"

@@ -5,7 +5,7 @@ import ./chains { is_deadlocked, last_holder }
 import ./replay { Recording }
 import ./syntax { Tick }
 import ./task_set { TaskId }
-import ./wording { cause_table, task_name, ticks }
+import ./wording { cause_table, ticks }
 
 // An episode runs from the first tick that a task loses to less urgent work, to the last such tick
 // before it next runs or sleeps. Interrupts and more urgent tasks may come between them.
@@ -277,6 +277,6 @@ pub fn worst_first(take episodes: List<Episode>) -> List<Episode> {
 // Lists all that the task waited for in the episode, and not only the less urgent work.
 pub fn explain(recording: Recording, episode: Episode) -> Text {
   Episode { task, activation, start, end, delay } = episode
-  "{task_name(recording, task)} #{activation}: lost {ticks(delay)} to less urgent work, from {start} to {end}\n"
+  "{recording.set.name(task)} #{activation}: lost {ticks(delay)} to less urgent work, from {start} to {end}\n"
     + cause_table(recording, task, causes.shares_between(recording, task, start, start, end))
 }

@@ -17,7 +17,7 @@ pub fn find(recording: Recording, tasks: [TaskId]) -> List<Hazard> {
   for task in tasks {
     for (lock, reason), tally in tallies(recording, task) {
       hazards.push(Hazard {
-        task: recording.set.tasks[task].name,
+        task: recording.set.name(task),
         lock: recording.locks.name(lock),
         reason: recording.sleeps.reason_name(reason),
         tally,

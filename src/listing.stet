@@ -103,7 +103,7 @@ pub fn write<E>(recording: Recording, tasks: [TaskId], print: fn([u8]) fails E) 
 }
 
 fn row(recording: Recording, task: TaskId, activation: Activation, totals: Totals) -> Text {
-  "{recording.set.tasks[task].name},{activation.number},{recording.verdict(task, activation).name},"
+  "{recording.set.name(task)},{activation.number},{recording.verdict(task, activation).name},"
     + "{activation.release},{activation.end},{activation.response()},{activation.is_whole()},"
     + "{totals.running},{totals.earlier_activation},{totals.preempted},{totals.interrupted},"
     + "{totals.blocked},{totals.passed_over},{totals.idle},{totals.gap},{totals.asleep}\n"

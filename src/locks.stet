@@ -38,7 +38,7 @@ pub fn Locks.is_waiting_for(self, task: TaskId, lock: LockId) -> Bool {
 
 pub fn Locks.acquire(edit self, set: TaskSet, tick: Tick, task: TaskId, lock: LockId) {
   if @holder[lock].latest() is some(holder) {
-    refuse("{@name(lock)} is held by {set.tasks[holder].name}")
+    refuse("{@name(lock)} is held by {set.name(holder)}")
   }
 
   @holder[lock].set(tick, task)
@@ -47,7 +47,7 @@ pub fn Locks.acquire(edit self, set: TaskSet, tick: Tick, task: TaskId, lock: Lo
 
 // Locks may be unlocked in any order.
 pub fn Locks.unlock(edit self, set: TaskSet, tick: Tick, task: TaskId, lock: LockId) {
-  if @holder[lock].latest() != task { refuse("{set.tasks[task].name} doesn't hold {@name(lock)}") }
+  if @holder[lock].latest() != task { refuse("{set.name(task)} doesn't hold {@name(lock)}") }
   @holder[lock].set(tick, none)
   @held[task].remove(tick, lock)
 }
@@ -60,16 +60,14 @@ pub fn Locks.wait(edit self, set: TaskSet, tick: Tick, task: TaskId, lock: LockI
 }
 
 pub fn Locks.end_wait(edit self, set: TaskSet, tick: Tick, task: TaskId, lock: LockId) {
-  if not @is_waiting_for(task, lock) {
-    refuse("{set.tasks[task].name} isn't waiting for {@name(lock)}")
-  }
+  if not @is_waiting_for(task, lock) { refuse("{set.name(task)} isn't waiting for {@name(lock)}") }
 
   @wanted[task].set(tick, none)
 }
 
 pub fn Locks.check_not_waiting(self, set: TaskSet, task: TaskId) {
   if @wanted[task].latest() is some(lock) {
-    refuse("{set.tasks[task].name} is still waiting for {@name(lock)}")
+    refuse("{set.name(task)} is still waiting for {@name(lock)}")
   }
 }
 

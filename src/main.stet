@@ -101,7 +101,7 @@ fn explain_one(recording: Recording, task: TaskId, number: Int) -> Text {
   claim terminates
 
   activation = recording.ledgers[task].closed.first_where(each => each.number == number) else {
-    name = recording.set.tasks[task].name
+    name = recording.set.name(task)
     fail Stop {
       exit_code: bad_request,
       message: "the trace doesn't show activation {number} of {name}",

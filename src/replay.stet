@@ -393,7 +393,7 @@ fn Replay.end(edit self) {
 // A sleeper can do nothing, even while it still has the processor.
 fn Replay.check_running(self, task: TaskId) {
   @sleeps.check_awake(@set, task)
-  if @processor.owners.latest() != :task(task) { refuse("{@set.tasks[task].name} isn't running") }
+  if @processor.owners.latest() != :task(task) { refuse("{@set.name(task)} isn't running") }
 }
 
 fn Replay.check_can_act(self, task: TaskId) {

@@ -7,9 +7,7 @@ import ./processor { Owner }
 import ./replay { Recording }
 import ./task_set { TaskId }
 import ./verdicts { Verdict }
-import ./wording {
-  indented_table, length_text, owner_name, response_text, share_table, task_name, ticks,
-}
+import ./wording { indented_table, length_text, owner_name, response_text, share_table, ticks }
 
 // What to put in the report.
 pub data Contents {
@@ -80,7 +78,7 @@ fn write_episodes<E>(recording: Recording, contents: Contents, print: fn([u8]) f
     found = episodes.worst_first(episodes.find(recording, task))
     worst = found.first() else continue
     lost = found.sum(episode => episode.delay)
-    rows.push([task_name(recording, task), "{found.size}", "{lost}", "{worst.delay}"])
+    rows.push([recording.set.name(task), "{found.size}", "{lost}", "{worst.delay}"])
     shown.extend(found.first_items(contents.episode_count))
   }
 

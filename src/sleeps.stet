@@ -61,7 +61,7 @@ pub fn Sleeps.begin(edit self, set: TaskSet, start: Start, task: TaskId, name: S
 }
 
 pub fn Sleeps.wake(edit self, set: TaskSet, locks: Locks, tick: Tick, task: TaskId) {
-  if @reason[task].latest() is none { refuse("{set.tasks[task].name} isn't asleep") }
+  if @reason[task].latest() is none { refuse("{set.name(task)} isn't asleep") }
   @end(locks, tick, task, saw_wake: true)
 }
 
@@ -100,6 +100,6 @@ fn Sleeps.end(edit self, locks: Locks, tick: Tick, task: TaskId, saw_wake: Bool)
 
 pub fn Sleeps.check_awake(self, set: TaskSet, task: TaskId) {
   if @reason[task].latest() is some(id) {
-    refuse("{set.tasks[task].name} is asleep on {@reason_name(id)}")
+    refuse("{set.name(task)} is asleep on {@reason_name(id)}")
   }
 }

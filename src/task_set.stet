@@ -37,6 +37,8 @@ pub fn TaskSet.add_line(edit self, line: [u8]) {
 
 pub fn TaskSet.find(self, name: Str) -> TaskId? { @ids.get(name) }
 
+pub fn TaskSet.name(self, task: TaskId) -> Str { @tasks[task].name }
+
 // Tasks of equal priority stay in the task file's order.
 pub fn TaskSet.most_urgent_first(self) -> List<TaskId> {
   List.filled_by(@tasks.size, at => TaskId(at)).sorted_by(id => -@tasks[id].priority)

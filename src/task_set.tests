@@ -8,7 +8,7 @@ test "tasks are found by name, and ordered by urgency" {
   set.add_line("roll priority 30 deadline 50")
   expect set.tasks[try set.find("pitch")] == Task { name: "pitch", priority: 30, deadline: 40 }
   expect set.find("yaw") is none
-  expect set.most_urgent_first().map(id => set.tasks[id].name) == ["pitch", "roll", "log"]
+  expect set.most_urgent_first().map(id => set.name(id)) == ["pitch", "roll", "log"]
 }
 
 test "a bad line is refused" {

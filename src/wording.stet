@@ -21,11 +21,9 @@ pub fn response_text(activation: Activation) -> Text {
   length_text(activation.response(), activation.is_whole())
 }
 
-pub fn task_name(recording: Recording, task: TaskId) -> Str { recording.set.tasks[task].name }
-
 pub fn owner_name(recording: Recording, owner: Owner) -> Text {
   match owner {
-    :task(id) => "task {task_name(recording, id)}"
+    :task(id) => "task {recording.set.name(id)}"
     :interrupt(id) => "interrupt {recording.processor.interrupt_name(id)}"
     :idle => "idle"
     :gap => "trace gap"
@@ -37,10 +35,10 @@ pub fn cause_text(recording: Recording, task: TaskId, cause: Cause) -> Text {
     :running => "running"
     :earlier_activation => "behind its own earlier activation"
     :preempted(by) if recording.set.is_less_urgent(task, than: by) =>
-      "preempted by {task_name(recording, by)}"
-    :preempted(by) => "behind {task_name(recording, by)}, of equal priority"
+      "preempted by {recording.set.name(by)}"
+    :preempted(by) => "behind {recording.set.name(by)}, of equal priority"
     :passed_over(by, holding) =>
-      "ready, but less urgent {task_name(recording, by)} ran{holding_text(recording, holding)}"
+      "ready, but less urgent {recording.set.name(by)} ran{holding_text(recording, holding)}"
     :interrupted(by) => "interrupted by {recording.processor.interrupt_name(by)}"
     :idle => "ready, but the processor was idle"
     :blocked(chain, meanwhile) =>
@@ -60,7 +58,7 @@ fn holding_text(recording: Recording, locks: [LockId]) -> Text {
 
 fn chain_text(recording: Recording, chain: [Link]) -> Text {
   links = chain.map(link => {
-    "needs {recording.locks.name(link.lock)}, held by {task_name(recording, link.holder)}"
+    "needs {recording.locks.name(link.lock)}, held by {recording.set.name(link.holder)}"
   })
 
   links.join(", which ")
@@ -69,8 +67,8 @@ fn chain_text(recording: Recording, chain: [Link]) -> Text {
 // A task that isn't the chain's last holder does nothing to end the wait.
 fn meanwhile_text(recording: Recording, chain: [Link], owner: Owner) -> Text {
   match owner {
-    :task(id) if chain.last()?.holder == id => "{task_name(recording, id)} ran"
-    :task(id) => "{task_name(recording, id)} ran instead"
+    :task(id) if chain.last()?.holder == id => "{recording.set.name(id)} ran"
+    :task(id) => "{recording.set.name(id)} ran instead"
     :interrupt(_) => "{owner_name(recording, owner)} ran"
     :idle => "nothing ran"
     :gap => panic("a task isn't known to be blocked in a gap")
