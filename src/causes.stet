@@ -1,6 +1,8 @@
 // Why an activation was, or wasn't, running at each of its ticks.
 import ./activations { Activation }
-import ./chains { Link, is_chain, is_circle, is_complete, is_deadlocked, last_holder, reached }
+import ./chains {
+  Chain, Link, is_chain, is_circle, is_complete, is_deadlocked, last_holder, reached,
+}
 import ./locks { LockId }
 import ./processor { InterruptId, Owner, count_stretch, ticks_owned }
 import ./replay { Recording }
@@ -87,37 +89,40 @@ pub fn task_step(recording: Recording, task: TaskId, start: Tick, limit: Tick) -
 
   claim (result.cause is :running) == (recording.processor.owners.at(start) == :task(task))
 
+  // Several causes may fit one tick, and the order here is the rule for which is given. Running
+  // comes first, even for a task that spins on a lock or has begun to sleep. Then come a gap, the
+  // task's own sleep, a deadlock and any other chain. Only a ready task is behind whoever ran.
   stretch = recording.processor.owners.stretch(start, limit)
   owner = stretch.value
   if owner == :task(task) { return Step { start, end: stretch.end, cause: :running } }
+  if owner == :gap { return Step { start, end: stretch.end, cause: :gap } }
 
   sleep = recording.sleeps.reason[task].stretch(start, stretch.end)
-  chain = chains.follow(recording.locks, task, owner, start, sleep.end)
-  var end = chain.end
-  cause: Cause = match owner {
-    :gap => :gap
-    _ if sleep.value is some(reason) => :asleep(reason)
-    _ if chain.is_deadlock => :deadlocked(take chain.links)
-    _ if chain.links.last()?.holder is some(holder) => {
-      holder_sleep = recording.sleeps.reason[holder].stretch(start, end)
-      end = holder_sleep.end
-      if owner != :task(holder) and holder_sleep.value is some(reason) {
-        :behind_sleeper(take chain.links, reason)
-      } else {
-        :blocked(take chain.links, owner)
-      }
-    }
-    :task(other) if recording.set.is_less_urgent(other, than: task) => {
-      held = recording.locks.held[other]
-      end = held.same_until(start, end)
-      :passed_over(other, held.at(start))
-    }
-    :task(other) => :preempted(other)
-    :interrupt(interrupt) => :interrupted(interrupt)
-    :idle => :idle
+  if sleep.value is some(reason) {
+    return Step { start, end: sleep.end, cause: :asleep(reason) }
   }
 
-  Step { start, end, cause }
+  Chain { links, is_deadlock, end } = chains.follow(recording.locks, task, owner, start, sleep.end)
+  if is_deadlock { return Step { start, end, cause: :deadlocked(links) } }
+  if links.last()?.holder is some(holder) {
+    holder_sleep = recording.sleeps.reason[holder].stretch(start, end)
+    if owner != :task(holder) and holder_sleep.value is some(reason) {
+      return Step { start, end: holder_sleep.end, cause: :behind_sleeper(links, reason) }
+    }
+
+    return Step { start, end: holder_sleep.end, cause: :blocked(links, owner) }
+  }
+
+  match owner {
+    :task(other) if recording.set.is_less_urgent(other, than: task) => {
+      held = recording.locks.held[other]
+      Step { start, end: held.same_until(start, end), cause: :passed_over(other, held.at(start)) }
+    }
+    :task(other) => Step { start, end, cause: :preempted(other) }
+    :interrupt(interrupt) => Step { start, end, cause: :interrupted(interrupt) }
+    :idle => Step { start, end, cause: :idle }
+    :gap => panic("a gap was answered above")
+  }
 }
 
 // Like `task_step`, for an activation whose turn comes at `turn`.
