@@ -98,9 +98,11 @@ proof fn has_no_circle(locks: Locks, task: TaskId, links: [Link], tick: Tick) {
   }
 }
 
-// Returns the chain that `task` is behind at `start`. `owner` has the processor until `limit`.
+// Returns the chain that `task` is behind at `start`. `owner` has the processor until `limit`, and
+// isn't `task`, since a task that has the processor is running and not behind anything.
 pub fn follow(locks: Locks, task: TaskId, owner: Owner, start: Tick, limit: Tick) -> Chain {
   require start < limit
+  proved require owner != :task(task)
   claim terminates
   claim start < result.end <= limit
   claim every tick in start..result.end { is_chain(locks, task, result.links, tick) }
@@ -149,8 +151,7 @@ pub fn follow(locks: Locks, task: TaskId, owner: Owner, start: Tick, limit: Tick
     has_no_circle(locks, task, links, tick)
   }
 
-  // With no circle, the chain stops at whoever has the processor.
-  if owner == :task(task) { links.clear() }
+  // With no circle, the chain stops at a holder that has the processor.
   if links.find_where(link => owner == :task(link.holder)) is some(at) { links.truncate(at + 1) }
   Chain { links, is_deadlock: false, end }
 }
