@@ -125,6 +125,16 @@ pub fn task_step(recording: Recording, task: TaskId, start: Tick, limit: Tick) -
   }
 }
 
+// Like `task_step`, for an activation that's queued until at least `limit`. So whenever the task
+// runs, that's for an earlier activation.
+pub fn queued_step(recording: Recording, task: TaskId, start: Tick, limit: Tick) -> Step {
+  require start < limit
+
+  var step = task_step(recording, task, start, limit)
+  if step.cause is :running { step.cause = :earlier_activation }
+  step
+}
+
 // Like `task_step`, for an activation whose turn comes at `turn`.
 pub fn activation_step(
   recording: Recording,
@@ -139,10 +149,8 @@ pub fn activation_step(
   claim if result.cause is :running { turn <= start }
   claim if result.cause is :earlier_activation { result.end <= turn }
 
-  if start >= turn { return task_step(recording, task, start, limit) }
-  var step = task_step(recording, task, start, turn)
-  if step.cause is :running { step.cause = :earlier_activation }
-  step
+  if start < turn { return queued_step(recording, task, start, turn) }
+  task_step(recording, task, start, limit)
 }
 
 // Counts the ticks in `start..end` at which the recording bears out `cause`.

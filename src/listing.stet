@@ -45,6 +45,8 @@ fn Totals.add(edit self, cause: Cause, ticks: Int) {
   }
 }
 
+fn Totals.remove(edit self, cause: Cause, ticks: Int) { @add(cause, -ticks) }
+
 // The totals of one task's ticks in `start..end`. The window slides from each activation to the
 // next, since starting afresh would take quadratic time once a task has fallen far behind.
 type Window { start: Tick = 0, end: Tick = 0, totals: Totals = Totals {} }
@@ -60,24 +62,27 @@ fn Window.slide(take self, recording: Recording, task: TaskId, activation: Activ
 
   var totals = Totals {}
   if activation.release < @end {
-    // The two overlap. Keep the ticks that they share, whose running was for the earlier one.
+    // The two overlap. To this activation, all the running in the old window was for earlier ones.
     totals = Totals {
       ..@totals,
       running: 0,
       earlier_activation: @totals.earlier_activation + @totals.running,
     }
 
+    // Take out the ticks before its release. They're explained again as a queued activation's, so
+    // that the running among them comes out of the column that it was just moved to.
     var tick = @start
     while tick < activation.release {
       // The totals cover what's left of the old window.
       invariant tick <= activation.release and total(totals) == @end - tick
 
-      step = causes.activation_step(recording, task, activation.release, tick, activation.release)
-      totals.add(step.cause, tick - step.end)
+      step = causes.queued_step(recording, task, tick, activation.release)
+      totals.remove(step.cause, step.end - tick)
       tick = step.end
     }
   }
 
+  // Its own turn is the part that's new.
   var tick = activation.turn
   while tick < activation.end {
     step = causes.task_step(recording, task, tick, activation.end)
