@@ -4,8 +4,8 @@ import ./syntax { Tick, refuse }
 
 pub type Ending =
   | finished
-  | lost     // It wasn't seen again after a gap, and ends here where that gap starts.
-  | cut_off  // It was still open when the trace ended.
+  | lost        // It wasn't seen again after a gap, and ends here where that gap starts.
+  | still_open  // It hadn't finished when the trace ended.
 
 // Where an activation's release falls among the trace's gaps. This goes by the order of the lines,
 // since a gap may share its tick with a release on either side.
@@ -152,7 +152,7 @@ pub fn Ledger.resume(edit self, gap_start: Tick) {
 // it open, even if the trace stops before it says so.
 pub fn Ledger.end(edit self, tick: Tick, gap_start: Tick?) {
   if gap_start is some(start) and @restated is none { @close_all(start, :lost) }
-  @close_all(tick, :cut_off)
+  @close_all(tick, :still_open)
 }
 
 fn Ledger.close_all(edit self, tick: Tick, ending: Ending) {

@@ -14,15 +14,15 @@ test "an activation that overlaps its successor delays that one's turn" {
   ) == ["#7 0 0 8 finished", "#8 5 8 9 finished"]
 }
 
-test "what's open at the end is cut off" {
+test "what's open at the end stays open" {
   expect rebuilt("0 release high 1; 5 release high 2; 8 end")
-    == ["#1 0 0 8 cut_off", "#2 5 8 8 cut_off"]
+    == ["#1 0 0 8 still_open", "#2 5 8 8 still_open"]
   expect rebuilt("0 release high 1; 5 gap; 8 end") == ["#1 0 0 5 lost"]
 }
 
 test "a trace that stops between its state lines keeps what they've said" {
   expect rebuilt("0 release high 1; 1 release high 2; 5 gap; 8 state open high 2")
-    == ["#1 0 0 5 lost", "#2 1 5 8 cut_off"]
+    == ["#1 0 0 5 lost", "#2 1 5 8 still_open"]
 }
 
 test "a gap may hide a finish, or a release" {

@@ -67,13 +67,13 @@ fn period_text(activation: Activation) -> Text {
   end = match activation.ending {
     :finished => "finished at"
     :lost => "lost in the gap that starts at"
-    :cut_off => "still open when the trace ends at"
+    :still_open => "still open when the trace ends at"
   }
 
   overlap = match activation.queued_behind {
     none => ""
     some(:finished) => ", queued until {activation.turn}"
-    some(:lost | :cut_off) => ", queued until at least {activation.turn}"
+    some(:lost | :still_open) => ", queued until at least {activation.turn}"
   }
 
   "{start} {activation.release}{overlap}, {end} {activation.end}"

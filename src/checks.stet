@@ -33,7 +33,7 @@ spec fn is_late(recording: Recording, task: TaskId, activation: Activation) -> B
 
 // A run stops at an arbitrary moment, so what's still open then counts only if it's already late.
 fn is_counted(recording: Recording, task: TaskId, activation: Activation) -> Bool {
-  activation.ending != :cut_off or recording.verdict(task, activation) == :missed
+  activation.ending != :still_open or recording.verdict(task, activation) == :missed
 }
 
 fn check(recording: Recording, task: TaskId) -> Check {
@@ -46,22 +46,22 @@ fn check(recording: Recording, task: TaskId) -> Check {
   // settle.
   claim if result.outcome() == :unknown(:activations_in_gaps) {
     recording.ledgers[task].unseen_count() > 0 or any each in closed {
-      each.ending != :cut_off and recording.verdict(task, each) == :unknown
+      each.ending != :still_open and recording.verdict(task, each) == :unknown
     }
   }
 
   // It has nothing to check only if every activation was still open at the end.
   claim if result.outcome() == :nothing_to_check {
-    every each in closed { each.ending == :cut_off }
+    every each in closed { each.ending == :still_open }
   }
 
   // The worst is a counted activation, and no counted one took longer.
   claim if result.worst is some(worst) {
-    closed.has(worst) and (worst.ending != :cut_off or is_late(recording, task, worst))
+    closed.has(worst) and (worst.ending != :still_open or is_late(recording, task, worst))
   }
 
   claim every each in closed {
-    if each.ending != :cut_off or is_late(recording, task, each) {
+    if each.ending != :still_open or is_late(recording, task, each) {
       result.worst is some(worst) and each.end - each.release <= worst.end - worst.release
     }
   }
@@ -116,7 +116,7 @@ pub fn all_pass(recording: Recording, tasks: [TaskId]) -> Bool {
       and (every index in 0..recording.gaps.all.size { not may_hide_miss(recording, task, index) })
       and every each in recording.ledgers[task].closed {
         recording.verdict(task, each) == :met
-          or (each.ending == :cut_off and not is_late(recording, task, each))
+          or (each.ending == :still_open and not is_late(recording, task, each))
       }
   }
 
@@ -125,7 +125,7 @@ pub fn all_pass(recording: Recording, tasks: [TaskId]) -> Bool {
     every task in tasks {
       every each in recording.ledgers[task].closed {
         not is_late(recording, task, each)
-          and (each.ending == :cut_off
+          and (each.ending == :still_open
             or every gap in recording.gaps.all { gap.end < each.release or each.end < gap.start })
       }
     }

@@ -1,4 +1,4 @@
-// Finds the episodes in which less urgent work delayed more urgent work.
+// Finds the episodes in which a task lost ticks to less urgent work.
 import ./activations { Activation }
 import ./causes { Cause, is_less_urgent, is_true_of }
 import ./chains { is_deadlocked, last_holder }
@@ -14,7 +14,7 @@ pub data Episode {
   activation: Int,  // the number of the task's oldest open activation
   start: Tick,
   end: Tick,
-  delay: Tick,  // the ticks in which less urgent tasks ran, or slept with the needed lock
+  lost: Tick,  // the ticks that went to less urgent work, except those behind a deadlock
 }
 
 spec fn is_less_urgent_running(recording: Recording, task: TaskId, tick: Int) -> Bool {
@@ -74,19 +74,19 @@ spec fn misses_none(
   }
 }
 
-// Whether the recording bears out that `activation` of `task` lost `episode.delay` ticks.
+// Whether the recording bears out that `activation` of `task` lost `episode.lost` ticks.
 spec fn is_real(
   recording: Recording,
   task: TaskId,
   activation: Activation,
   episode: Episode,
 ) -> Bool {
-  Episode { start, end, delay, .. } = episode
+  Episode { start, end, lost, .. } = episode
   episode.task == task
     and episode.activation == activation.number
     and activation.turn <= start < end <= activation.end
-    and delay > 0
-    and delay == lost_ticks(recording, task, start, end)
+    and lost > 0
+    and lost == lost_ticks(recording, task, start, end)
     and is_less_urgent_work(recording, task, start)
     and is_less_urgent_work(recording, task, end - 1)
     and is_waiting(recording, task, start, end)
@@ -109,14 +109,13 @@ spec fn are_in_order(episodes: [Episode], tick: Int) -> Bool {
 
 // Whether a less urgent task is running in place of `task`, or sleeping at the end of its chain.
 // Asleep or in a deadlock, `task` couldn't run anyway.
-pub fn is_inversion(recording: Recording, task: TaskId, cause: Cause) -> Bool {
-  // No tick is called an inversion unless it went to less urgent work, outside a sleep or a
-  // deadlock.
+pub fn is_loss(recording: Recording, task: TaskId, cause: Cause) -> Bool {
+  // No tick is called a loss unless it went to less urgent work, outside a sleep or a deadlock.
   claim every tick: Tick {
     if result and is_true_of(recording, task, cause, tick) { is_lost(recording, task, tick) }
   }
 
-  // Any tick that did is an inversion, except in a sleep or a deadlock.
+  // Any tick that did is a loss, except in a sleep or a deadlock.
   claim every tick: Tick {
     if is_lost(recording, task, tick) and is_true_of(recording, task, cause, tick) { result }
   }
@@ -185,7 +184,7 @@ pub fn find(recording: Recording, task: TaskId) -> List<Episode> {
     any activation in closed { is_real(recording, task, activation, episode) }
   }
 
-  // No delay by less urgent work goes unreported.
+  // No lost tick goes unreported.
   claim every activation in closed {
     misses_none(recording, task, result, activation.turn, activation.end)
   }
@@ -237,11 +236,11 @@ fn add_episodes(
     }
 
     step = causes.task_step(recording, task, tick, activation.end)
-    if is_inversion(recording, task, step.cause) {
+    if is_loss(recording, task, step.cause) {
       so_far = current
-        else Episode { task, activation: activation.number, start: tick, end: tick, delay: 0 }
+        else Episode { task, activation: activation.number, start: tick, end: tick, lost: 0 }
       proof count_more(recording, task, so_far.start, tick, step.end)
-      current = Episode { ..so_far, end: step.end, delay: so_far.delay + (step.end - tick) }
+      current = Episode { ..so_far, end: step.end, lost: so_far.lost + (step.end - tick) }
     } else if step.cause is :running | :asleep(_) | :gap and current.take() is some(episode) {
       episodes.push(episode)
     }
@@ -252,7 +251,7 @@ fn add_episodes(
   if current is some(episode) { episodes.push(episode) }
 }
 
-// What the ticks in `from..to` add to an episode's delay.
+// What the ticks in `from..to` add to an episode's loss.
 proof fn count_more(recording: Recording, task: TaskId, start: Tick, from: Tick, to: Tick) {
   require start <= from <= to
 
@@ -267,16 +266,16 @@ proof fn count_more(recording: Recording, task: TaskId, start: Tick, from: Tick,
 pub fn worst_first(take episodes: List<Episode>) -> List<Episode> {
   claim is_permutation(result, old episodes)
   claim every i in 0..result.size {
-    every j in i + 1..result.size { result[i].delay >= result[j].delay }
+    every j in i + 1..result.size { result[i].lost >= result[j].lost }
   }
 
-  episodes.sort_by_int(episode => -episode.delay)
+  episodes.sort_by_int(episode => -episode.lost)
   episodes
 }
 
 // Lists all that the task waited for in the episode, and not only the less urgent work.
 pub fn explain(recording: Recording, episode: Episode) -> Text {
-  Episode { task, activation, start, end, delay } = episode
-  "{recording.set.name(task)} #{activation}: lost {ticks(delay)} to less urgent work, from {start} to {end}\n"
+  Episode { task, activation, start, end, lost } = episode
+  "{recording.set.name(task)} #{activation}: lost {ticks(lost)} to less urgent work, from {start} to {end}\n"
     + cause_table(recording, task, causes.shares_between(recording, task, start, start, end))
 }

@@ -1,15 +1,15 @@
 import ./helpers { high, low, mid, recorded }
 
-// Returns each episode's start, end and delay.
+// Returns each episode's start, end and lost ticks.
 fn episodes_of(task: TaskId, trace: Str) -> List<(Int, Int, Int)> {
-  find(recorded(trace), task).map(each => (each.start, each.end, each.delay))
+  find(recorded(trace), task).map(each => (each.start, each.end, each.lost))
 }
 
 // From 2, mid waits for a, which low holds.
 const blocked =
   "0 switch low; 0 lock low a; 1 release mid 1; 1 switch mid; 2 wait mid a; 2 switch low"
 
-test "interrupts and more urgent tasks don't split an episode, or add to its delay" {
+test "interrupts and more urgent tasks don't split an episode, or add to its loss" {
   trace = "{blocked}; 3 enter t; 5 exit t; 6 switch high; 9 switch low; 10 switch peer; 12 end"
   expect episodes_of(mid, trace) == [(2, 10, 3)]
 }
@@ -44,7 +44,7 @@ test "of a chain's holders, only the sleeper's urgency counts" {
   expect episodes_of(mid, trace) == [(3, 5, 2)]
 }
 
-test "a delay is counted once, however many activations are open" {
+test "a loss is counted once, however many activations are open" {
   expect episodes_of(high, "0 switch low; 1 release high 1; 2 release high 2; 5 end") == [(1, 5, 4)]
 }
 

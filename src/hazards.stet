@@ -1,13 +1,13 @@
 // Adds up the sleeps with a lock held, which are a hazard even if nobody waited for the lock.
 import ./locks { LockId }
 import ./replay { Recording }
-import ./sleeps { ReasonId, Sleep }
+import ./sleeps { ReasonId, SleepWithLock }
 import ./task_set { TaskId }
 
 // The sleeps of one task, with one lock held, on one thing.
 pub data Hazard { task: Str, lock: Str, reason: Str, tally: Tally }
 
-pub data Tally { sleeps: Int = 0, ticks: Int = 0, longest: Sleep }
+pub data Tally { sleeps: Int = 0, ticks: Int = 0, longest: SleepWithLock }
 
 // Those with the most ticks come first, and then they go by name.
 pub fn find(recording: Recording, tasks: [TaskId]) -> List<Hazard> {
@@ -41,7 +41,7 @@ fn tallies(recording: Recording, task: TaskId) -> Map<(LockId, ReasonId), Tally>
 }
 
 // Of equally long sleeps, the earliest stays the longest.
-fn Tally.add(edit self, sleep: Sleep) {
+fn Tally.add(edit self, sleep: SleepWithLock) {
   @sleeps += 1
   @ticks += sleep.ticks()
   if sleep.ticks() > @longest.ticks() { @longest = sleep }

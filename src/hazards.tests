@@ -26,7 +26,7 @@ test "the longest sleep is the earliest of equals, whether or not that one is wh
   ) == ["low a dma 2 4 1..3+"]
 }
 
-test "a sleep is cut off by a gap or by the end of the trace" {
+test "a sleep is ended by a gap or by the end of the trace" {
   ending = each("end", "switch idle", "gap", "gap; 9 end", "gap; 9 resume idle; 12 end")
   expect rows("{holding}; 1 sleep low dma; 5 {ending}") == ["low a dma 1 4 1..5+"]
   expect rows("{holding}; 0 sleep low dma; {Int.max_value()} end")

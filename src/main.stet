@@ -45,6 +45,9 @@ claim never uses Stdout except [io.with_stdout, cli.read, cli.report]  // cli pr
 
 // Passes each line of a file, or else of standard input, to `add_line`, with its newline if it has
 // one. Returns the number of the last line.
+//
+// `io.Reader.each_line` would drop a byte order mark, but also the newlines, and a missing one is
+// the only sign that a trace was cut short. A LineReader keeps both, so the mark is dropped here.
 fn read_lines(path: Path?, name: Str, add_line: fn([u8]) fails BadLine) -> Size {
   var lines = streams.LineReader(system.no_limit)
   {

@@ -17,9 +17,9 @@ pub fn owner_of(machine: Machine) -> Text {
   if machine.running is some(task) { "task {task_names[task]}" } else { "idle" }
 }
 
-// One tick of a task that has an open job: its CSV column, its words, and whether it's an
-// inversion.
-pub data Account { column: Text, words: Text, is_inversion: Bool = false }
+// One tick of a task that has an open job: its CSV column, its words, and whether it's lost to
+// less urgent work.
+pub data Account { column: Text, words: Text, is_lost: Bool = false }
 
 pub fn account(machine: Machine, task: Int, job: Int) -> Account {
   if not machine.is_recording {
@@ -59,7 +59,7 @@ pub fn account(machine: Machine, task: Int, job: Int) -> Account {
     return Account {
       column: "blocked",
       words: "{needs.join(", which ")}, which is asleep on {reason}",
-      is_inversion: priorities[last] < priorities[task],
+      is_lost: priorities[last] < priorities[task],
     }
   }
 
@@ -71,8 +71,8 @@ pub fn account(machine: Machine, task: Int, job: Int) -> Account {
     "{owner_of(machine)} ran"
   }
 
-  is_inversion = runner is some(other) and priorities[other] < priorities[task]
-  Account { column: "blocked", words: "{needs.join(", which ")}; {meanwhile}", is_inversion }
+  is_lost = runner is some(other) and priorities[other] < priorities[task]
+  Account { column: "blocked", words: "{needs.join(", which ")}; {meanwhile}", is_lost }
 }
 
 fn account_when_ready(machine: Machine, task: Int) -> Account {
@@ -96,7 +96,7 @@ fn account_when_ready(machine: Machine, task: Int) -> Account {
   Account {
     column: "passed_over",
     words: "ready, but less urgent {name} ran{holding}",
-    is_inversion: true,
+    is_lost: true,
   }
 }
 
@@ -156,7 +156,7 @@ pub fn expected_episodes(bench: Bench, task: Int) -> List<ExpectedEpisode> {
       in_episode = false
     }
 
-    if not now.is_inversion { continue }
+    if not now.is_lost { continue }
     if not in_episode {
       found.push(ExpectedEpisode { activation, start: tick, end: tick, lost: 0 })
     }
@@ -202,7 +202,7 @@ test "the processor's time, each cause and each episode match the model" (seed: 
         activation: each.activation,
         start: each.start,
         end: each.end,
-        lost: each.delay,
+        lost: each.lost,
       }
     })
 

@@ -340,7 +340,7 @@ fn Replay.begin_gap(edit self) {
   proved require @phase is :recording
 
   @processor.begin_gap(@now)
-  @sleeps.cut_off(@locks, @now)
+  @sleeps.end_all(@locks, @now)
   @locks.begin_gap(@now)
   @phase = :in_gap(@now)
 }
@@ -386,7 +386,7 @@ fn Replay.end(edit self) {
   }
 
   for edit ledger in @ledgers.items { ledger.end(@now, gap_start) }
-  @sleeps.cut_off(@locks, @now)
+  @sleeps.end_all(@locks, @now)
   @phase = :ended
 }
 

@@ -77,8 +77,8 @@ fn write_episodes<E>(recording: Recording, contents: Contents, print: fn([u8]) f
   for task in contents.tasks {
     found = episodes.worst_first(episodes.find(recording, task))
     worst = found.first() else continue
-    lost = found.sum(episode => episode.delay)
-    rows.push([recording.set.name(task), "{found.size}", "{lost}", "{worst.delay}"])
+    lost = found.sum(episode => episode.lost)
+    rows.push([recording.set.name(task), "{found.size}", "{lost}", "{worst.lost}"])
     shown.extend(found.first_items(contents.episode_count))
   }
 

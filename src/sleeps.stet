@@ -12,8 +12,8 @@ pub type ReasonId = distinct u32
 // If the `sleep` line was lost in a gap, the tick is where that gap ends.
 pub data Start { tick: Tick, saw_sleep: Bool }
 
-// A sleep with a lock held, for the ticks in `start..end`.
-pub data Sleep {
+// The ticks in `start..end`, in which a task slept with at least one lock held.
+pub data SleepWithLock {
   reason: ReasonId,
   start: Tick,
   end: Tick,
@@ -21,13 +21,13 @@ pub data Sleep {
   held: View,
 } where start <= end
 
-pub fn Sleep.ticks(self) -> Tick { @end - @start }
+pub fn SleepWithLock.ticks(self) -> Tick { @end - @start }
 
 pub type Sleeps {
   pub readonly reason_names: Names = Names(),
   pub readonly reason: SideTable<TaskId, History<ReasonId?>>,  // This is none while it's awake.
   latest_start: SideTable<TaskId, Start>,
-  pub readonly with_locks: SideTable<TaskId, List<Sleep>>,  // in order of time
+  pub readonly with_locks: SideTable<TaskId, List<SleepWithLock>>,  // in order of time
 }
   claim every method {
     (old @reason_names).in_order().is_prefix_of(@reason_names.in_order())
@@ -37,7 +37,7 @@ pub fn Sleeps.new(set: TaskSet) -> Sleeps {
   Sleeps {
     reason: SideTable.filled(set.tasks, History<ReasonId?>.new(none)),
     latest_start: SideTable.filled(set.tasks, Start { tick: 0, saw_sleep: false }),
-    with_locks: SideTable.filled(set.tasks, List<Sleep>()),
+    with_locks: SideTable.filled(set.tasks, List<SleepWithLock>()),
   }
 }
 
@@ -66,7 +66,7 @@ pub fn Sleeps.wake(edit self, set: TaskSet, locks: Locks, tick: Tick, task: Task
 }
 
 // Ends every sleep, at a gap or at the end of the trace. The locks mustn't be forgotten yet.
-pub fn Sleeps.cut_off(edit self, locks: Locks, tick: Tick) {
+pub fn Sleeps.end_all(edit self, locks: Locks, tick: Tick) {
   proved require @is_up_to(tick)
   claim @is_up_to(tick) and identical(@reason_names, old @reason_names)
   claim every task: TaskId {
@@ -95,7 +95,7 @@ fn Sleeps.end(edit self, locks: Locks, tick: Tick, task: TaskId, saw_wake: Bool)
   held = locks.held[task].latest_view() else return
   start = @latest_start[task]
   is_whole = start.saw_sleep and saw_wake
-  @with_locks[task].push(Sleep { reason, start: start.tick, end: tick, is_whole, held })
+  @with_locks[task].push(SleepWithLock { reason, start: start.tick, end: tick, is_whole, held })
 }
 
 pub fn Sleeps.check_awake(self, set: TaskSet, task: TaskId) {
