@@ -5,7 +5,8 @@ None.
 
 ## Rules that must always hold
 1. Every tick belongs to exactly one task, interrupt, idle period or trace gap.
-2. An activation's running and waiting ticks add up to its response time, in every table and the CSV.
+2. An activation's running and waiting ticks add up to its response time, in every table and the
+   CSV.
 3. No verdict is a guess. "Met" needs a recorded finish within the deadline, and is never said of an
    activation that touches a trace gap. "Missed" needs the activation to be seen unfinished past it.
 4. Blame goes by what the trace shows at that tick. A wait is blamed only on tasks that held the

@@ -1,14 +1,22 @@
 # whylate
 
-Explains why a periodic task ran late. It reads task priorities and deadlines, and a scheduler trace
-from one processor. It rebuilds every activation, separates its own work from preemption, sleeps and
-chains of lock holders, and prints each task's worst cases, the episodes in which less urgent work
-delayed it, and its sleeps with a lock held.
+whylate explains why a periodic control task ran late. It's for someone who has a scheduler's trace
+from a test bench with one processor, and has to account for the slowest responses in it.
+
+Each run of a task, from its release to its finish, is an **activation**, and the time that it takes
+is its **response**. whylate rebuilds every activation from the trace, and says where each of its
+ticks went: to its own work, to other tasks, to interrupts, to sleep, or to a wait for a lock. It
+follows such a wait through whoever held the lock, and whoever that task was waiting for in turn.
+
+## A first run
+From the top of this project, build the program. Then give it a task file and a trace:
 
     stet build -o tmp/whylate
     tmp/whylate example/tasks.txt example/trace.txt
 
-The whole report is in [example/report.txt](example/report.txt). This is one of its cases:
+The report shows how the processor's time was shared, how many deadlines each task met, each task's
+worst case, and the times when less urgent work delayed it. All of it is in
+[example/report.txt](example/report.txt). This is one of its cases:
 
     pitch #2: missed its deadline of 40, by 20
       released at 50, finished at 110
@@ -19,53 +27,23 @@ The whole report is in [example/report.txt](example/report.txt). This is one of 
        7  11.7%  needs bus, held by nav; nav ran
        3   5.0%  needs bus, held by nav, which needs table, held by logger; interrupt radio ran
 
-To see more cases, one activation's timeline, or every activation as CSV:
+So the second activation of `pitch` took 60 ticks, and ran for only 12 of them. For the rest, it
+waited for the lock `bus`. That was held by `nav`, which for most of that time was waiting for
+`logger` to give up the lock `table`. For 27 ticks, `telemetry` ran in place of `logger`.
 
-    tmp/whylate example/tasks.txt example/trace.txt --task pitch --worst 3 --episodes 3
-    tmp/whylate example/tasks.txt example/trace.txt --task pitch --activation 3
-    tmp/whylate example/tasks.txt - --list < example/trace.txt
+## The two files
+The task file has a line for each task. A higher priority is more urgent, and a deadline is counted
+in ticks from the release. This line is from [example/tasks.txt](example/tasks.txt):
 
-It exits with 0 after any report, even one with missed deadlines, with 1 for a bad line in either
-file, with 2 for a bad option or a file that can't be read, and with 3 if output was lost. Giving
-`--task` twice is a bad option. Of any other option that's given twice, the last counts.
+    pitch      priority 30  deadline 40
 
-## A pass or fail for a script
-`--check` prints a line for each task in place of the report, most urgent first:
+Each line of the trace is a tick and then an event, and ticks never go down. The trace begins on its
+first event's tick, with the processor idle and nothing open or held. These lines are from
+[example/trace.txt](example/trace.txt):
 
-    pitch: FAIL, 2 of 3 missed the deadline of 40, worst 60 (#2)
-    yaw: UNKNOWN, 2 met the deadline of 50, 1 unknown, 3 unseen, worst 12 (#1)
-    nav: PASS, 4 of 4 met the deadline of 120, worst 100 (#1)
-    radio: UNKNOWN, the gap at 66 may hide a miss
-    logger: no activations to check
-
-A task fails if any of its activations missed the deadline. If none is known to have, but a trace gap
-touched or hid one, the task is UNKNOWN. An activation that's still open when the trace ends isn't
-counted, unless it's already late. `worst` is the longest response of those counted, and the earliest
-of equal ones.
-
-A task that would otherwise pass, or have nothing to check, is also UNKNOWN if a gap may hide a
-miss, and its line gives the start of the earliest such gap. That's one that hides the release of
-one of the task's recorded activations, or that doesn't lie between two of its `release` lines. A
-gap that's the trace's first event, and has its `resume`, needn't lie between two, so a recording
-that joins a running system can pass. With no such gap, the task gets `UNKNOWN, the trace was cut
-short` if the trace stops within a line.
-
-A recording that joins in the middle of an activation can't pass for that task.
-
-It exits with 4 if any line says FAIL or UNKNOWN, and otherwise with 0. Exit codes 1, 2 and 3 come
-before 4. With `--task`, only that task is printed and checked. `--worst` and `--episodes` have no
-effect, and `--list` or `--activation` is a bad option.
-
-## The input
-In both files, `#` starts a comment at the start of a line, or after a space or a tab. Elsewhere it's
-part of a word. Names are made of ASCII letters, digits and `_-./`, so `uart#1` is refused. The task
-file has a line for each task. A higher priority is more urgent, and a deadline counts from the
-release.
-
-    pitch priority 30 deadline 40
-
-Each line of the trace is a tick and then an event, as in `50 release pitch 2`. Ticks never go down.
-The trace begins on its first event's tick, with the processor idle and nothing open or held.
+    50 release pitch 2
+    50 switch pitch
+    54 wait pitch bus
 
 | Event | Meaning |
 |-|-|
@@ -79,30 +57,87 @@ The trace begins on its first event's tick, with the processor idle and nothing 
 | `resume TASK`, `resume idle` | The gap is over, and this is what's dispatched. |
 | `end` | The trace ends. Without this, it ends at its last event. |
 
-Nothing is assumed across a gap. Just before a `resume`, on the same tick, the recorder says what
-is so: `state open TASK N` for each unfinished activation, oldest first, `state holds TASK LOCK`,
-`state waits TASK LOCK`, `state sleeps TASK WHAT`, and `state inside IRQ`, outermost first. A
-recording that joins a running system begins with a `gap`, and then these.
+A **gap** is a time when the recorder lost events, so nothing is assumed across one. Just before a
+`resume`, on the same tick, the recorder says what is so: `state open TASK N` for each unfinished
+activation, oldest first, `state holds TASK LOCK`, `state waits TASK LOCK`,
+`state sleeps TASK WHAT`, and `state inside IRQ`, outermost first. A recording that joins a running
+system begins with a `gap`, and then these.
 
-In a trace with no `end` event, a last line that lacks its newline isn't read, even if it looks
-whole. Unless it's blank or only a comment, the trace was cut short, as when the writer of a pipe
-dies. A warning on standard error gives the file and the line, and the answer comes from the lines
-before it. So a handwritten trace needs its final newline, or an `end`. A cut that falls between two
-lines can't be noticed, and reads as a shorter run. The task file needs no final newline. An `end`,
-or a line after one, is read and may be refused, with or without its newline.
+In both files, `#` starts a comment, and names are made of ASCII letters, digits and `_-./`. End the
+trace's last line with a newline, or it may be taken for [a line that was cut short](#rare-cases).
 
-Lines end in LF or CR LF. A lone CR doesn't end a line, so a comment before it hides what follows.
+## Looking closer
+`--task` reports on one task alone. `--worst` and `--episodes` say how many of each task's cases and
+delays to explain, and each is 1 unless you give it.
+
+    tmp/whylate example/tasks.txt example/trace.txt --task pitch --worst 3 --episodes 3
+
+`--activation` explains one activation of that task:
+
+    tmp/whylate example/tasks.txt example/trace.txt --task pitch --activation 3
+
+Its answer ends with a timeline:
+
+      from   to  ticks
+       100  102      2  needs bus, held by nav; nav ran
+       102  110      8  behind its own earlier activation
+       110  122     12  running
+
+`--list` prints every activation as a row of CSV. In any of these commands, a `-` in place of the
+trace reads it from standard input.
+
+    tmp/whylate example/tasks.txt - --list < example/trace.txt
+
+## A pass or fail for a script
+`--check` prints a line for each task in place of the report, most urgent first:
+
+    tmp/whylate example/tasks.txt example/trace.txt --check
+
+In the example, `pitch` missed a deadline, and the recorder dropped out after the other tasks' last
+releases:
+
+    pitch: FAIL, 1 of 4 missed the deadline of 40, worst 60 (#2)
+    nav: UNKNOWN, the gap at 154 may hide a miss
+    telemetry: UNKNOWN, the gap at 154 may hide a miss
+    logger: UNKNOWN, the gap at 154 may hide a miss
+
+With `--task`, only that task is printed and checked. This checks `nav` on the lines before the gap:
+
+    head -n 42 example/trace.txt | tmp/whylate example/tasks.txt - --check --task nav
+
+There it passes:
+
+    nav: PASS, 1 of 1 met the deadline of 120, worst 100 (#1)
+
+A task fails if any of its activations missed the deadline. If none is known to have, the task is
+UNKNOWN when a gap touched or hid one of its activations, when a gap may hide a miss, or when the
+trace was cut short. [Rare cases](#rare-cases) has the exact rules. Otherwise it passes, or its line
+says `no activations to check`.
+
+An activation that's still open when the trace ends isn't counted, unless it's already late. `worst`
+is the longest response of those that are counted, and the earliest of equal ones.
+
+## Exit codes
+| Code | Meaning |
+|-|-|
+| 0 | The answer was printed. Without `--check`, that's so even if deadlines were missed. |
+| 1 | One of the files has a bad line, or has no tasks or no events. Nothing is reported. |
+| 2 | An option is bad, or a file can't be read. |
+| 3 | Some of the output was lost. |
+| 4 | A line of `--check` says FAIL or UNKNOWN. Codes 1, 2 and 3 come before this one. |
 
 ## Reading the output
-- **met**: the release and finish were recorded, within the deadline, and no gap touches them or
-  lies between. **missed**: it was seen open past its deadline. Any other activation is **unknown**.
+- An activation **met** its deadline if its release and its finish were recorded, within the
+  deadline, and no gap touches them or lies between. It **missed** if it was seen open past its
+  deadline. Any other activation is **unknown**.
 - **unseen** counts activations that began and ended inside gaps, going by the skipped numbers.
 - A response such as `45+` is a lower bound, since its release or finish wasn't recorded. In the
   CSV, `whole` is then false.
 - An activation is **queued** until the one before it finishes. If that finish wasn't recorded, the
   case says "queued until at least".
 - A task shows as **running** whenever it has the processor, so one that spins on a lock does too.
-- A chain that comes round in a circle is a **deadlock**, even if one of its holders is spinning.
+- A **chain** is the lock that a task needs, who holds it, the lock that this holder needs, and so
+  on. One that comes round in a circle is a **deadlock**, even if one of its holders is spinning.
   Any other chain stops at a holder that has the processor.
 - Once a sleeping task has given up the processor, each of its open activations is **asleep**,
   whoever runs. Those ticks are waiting, and are never lost to less urgent work.
@@ -113,20 +148,30 @@ Lines end in LF or CR LF. A lone CR doesn't end a line, so a comment before it h
   task's oldest open activation. Its table shows everything that the task waited for in that time.
 - If any task slept with a lock held, the report ends with **sleeps with a lock held**, even if
   nobody waited. It has a row for each task, lock and thing slept on. `from` is where the longest
-  sleep starts, and that has a `+` unless both its `sleep` and its `wake` were recorded. `--task`
-  keeps only that task's rows.
+  sleep starts, and its length has a `+` unless both its `sleep` and its `wake` were recorded.
+  `--task` keeps only that task's rows.
 - The CSV's last nine columns add up to `response`. `blocked` is time behind a lock, even if its
   holder is asleep, and `asleep` is the task's own sleep. `preempted` is behind a task that's at
   least as urgent, and `passed_over` is behind a less urgent one while ready, as under priority
   inheritance or a priority ceiling.
 
 ## What's proved and what's tested
+A rule that's proved holds for every input, and the Stet compiler checks the proof. A rule that's
+tested has been tried on examples and on random traces. In short, it's proved that every tick has
+one owner, that an activation's ticks add up to its response, and that one which touches a gap is
+never judged to have met its deadline. Reading the files and printing the answers are mostly only
+tested. These commands check the proofs and run the tests:
+
+    stet prove --thorough
+    stet test --thorough --scripts
+
 The program first replays the trace into a record of activations, gaps, who was asleep, and who
 had the processor and each lock. It then works out its answers from that record. Only part of the
 replay is proved, so wherever a rule below says that a task ran, waited for a lock or held one, it
 means that the record says so.
 
-Proved of the replay, for the lines that it accepts:
+### Proved of the replay
+These hold for the lines that the replay accepts.
 
 - The record's gaps are exactly the trace's `gap` lines. Each lasts until its `resume` or the end of
   the trace, and its ticks, and no others, belong to a gap.
@@ -140,8 +185,7 @@ Proved of the replay, for the lines that it accepts:
   comes after one.
 - Nothing is reported until the trace has been read, or once a line of it has been refused.
 
-Proved of ticks and verdicts:
-
+### Proved of ticks and verdicts
 - Every tick has exactly one owner: a task, an interrupt, idle or a gap. Each owner's total is the
   number of ticks that it had, and the totals add up to the record's length.
 - An activation's running and waiting ticks add up to its response time, in a case's table and in
@@ -153,8 +197,7 @@ Proved of ticks and verdicts:
 - No activation has a longer response than the one that's picked for the `worst` column, or is left
   out of the worst cases for a quicker one.
 
-Proved of causes:
-
+### Proved of causes
 - The cause that's given for a tick was true at that tick. Nobody is blamed for a tick in a gap.
 - In a chain, each task was waiting for the named lock, and the next task held it.
 - A chain is found to be a deadlock exactly when it comes round in a circle, even if one of its
@@ -166,8 +209,9 @@ Proved of causes:
 - No row of a case's or an episode's table has more ticks than its cause was true for. A timeline
   has each of the activation's ticks once, in order, and each row is true of all of its ticks.
 
-Proved of episodes. Here a tick goes to less urgent work if a less urgent task ran in it, except
-that behind a sleeping holder, only that holder's urgency counts.
+### Proved of episodes
+Here a tick goes to less urgent work if a less urgent task ran in it, except that behind a sleeping
+holder, only that holder's urgency counts.
 
 - An episode lies in one activation's turn, with no tick in a gap and none that the task ran or
   slept in. A task's episodes never overlap.
@@ -177,8 +221,7 @@ that behind a sleeping holder, only that holder's urgency counts.
   unless the task was asleep or behind a deadlock.
 - Episodes are ranked by the ticks lost.
 
-Proved of `--check`:
-
+### Proved of `--check`
 - A task fails exactly when one of its activations was seen open past its deadline.
 - The run passes exactly when the trace wasn't found to be cut short, no checked task has unseen
   activations or a gap that may hide a miss, and each of their recorded activations met its deadline
@@ -192,22 +235,22 @@ A pass doesn't prove that no deadline was missed on the bench. A miss can hide i
 the trace, or after a cut that falls between two lines. A trace with no activations passes, unless
 it has another gap or was cut short.
 
-The rest is only tested:
-
-- Reading the files and parsing their lines, apart from telling `gap`, `resume` and `end` from the
-  others.
-- Noticing that a trace was cut short, and that a cut never gets it refused or invents a miss.
-- Replaying switches, interrupts and locks.
-- That no activation is dropped, and where one ends if its finish wasn't recorded.
-- Which gaps come before each activation's first line, and whether a gap opens the trace. So it's
-  only tested that a miss in any other gap stops a pass.
-- Which other lines are refused, and the line number that's given.
-- That one delay isn't split into several episodes.
-- The table of sleeps with a lock held.
-- Which tasks `--check` looks at, the counts in its lines, and that the command exits with the code
-  that was worked out.
-- The order of ties, the count of `unseen`, and the split between the CSV's columns.
-- Turning the answers into text: the report, the CSV and the lines of `--check`.
+### Only tested
+- Reading the files and parsing their lines are only tested, apart from telling `gap`, `resume` and
+  `end` from the others.
+- It's only tested that a trace which was cut short is noticed, and that a cut never gets it refused
+  or invents a miss.
+- The replay of switches, interrupts and locks is only tested. So is which other lines are refused,
+  and the line number that's given.
+- It's only tested that no activation is dropped, and where one ends if its finish wasn't recorded.
+- Which gaps come before each activation's first line is only tested, and so is whether a gap opens
+  the trace. So it's only tested that a miss in any other gap stops a pass.
+- It's only tested that what should be one episode isn't split into several.
+- The table of sleeps with a lock held is only tested.
+- It's only tested which tasks `--check` looks at, what its lines count, and that the command exits
+  with the code that was worked out.
+- The order of ties, the count of `unseen`, and the split between the CSV's columns are only tested.
+- Turning the answers into text is only tested, in the report, the CSV and the lines of `--check`.
 
 Besides examples, the tests compare the whole report, every timeline, the CSV and `--check` with a
 tick-by-tick model on random traces, and check each verdict and each pass against what really
@@ -220,15 +263,55 @@ few facts are checked as it runs, such as that an activation's release, turn and
 and it would stop with a panic if one were false. The tests report on random accepted traces,
 however odd, to look for that.
 
-## Time and memory
+## Rare cases
+
+### Gaps that stop a pass
+If a gap touched or hid one of a task's activations, its UNKNOWN line counts those that met the
+deadline, those that are unknown and those that are unseen. A recording that joins in the middle of
+an activation can't pass for that task, however many good activations follow.
+
+A task that would otherwise pass, or have nothing to check, is also UNKNOWN if a gap may hide a
+miss, and its line gives the start of the earliest such gap. That's one that hides the release of
+one of the task's recorded activations, or that doesn't lie between two of its `release` lines. A
+gap that's the trace's first event, and has its `resume`, needn't lie between two, so a recording
+that joins a running system between activations can pass.
+
+### A trace that's cut short
+A trace may stop within a line, as when the writer of a pipe dies. So a last line that lacks its
+newline isn't read, even if it looks whole. A warning on standard error gives the file and the line,
+and the answer comes from the lines before it. Under `--check`, a task that would otherwise pass, or
+have nothing to check, gets `UNKNOWN, the trace was cut short`.
+
+A last line needs no newline if it's blank or only a comment. Nor does an `end`, or a line after
+one, which is read and may be refused like any other. The task file needs no final newline. A cut
+that falls between two lines can't be noticed, and reads as a shorter run.
+
+### Lines and comments
+Lines end in LF or CR LF. A lone CR doesn't end a line, so a comment before it hides what follows.
+Either file may begin with a byte order mark.
+
+A `#` starts a comment only at the start of a line, or after a space or a tab. Elsewhere it's part
+of a word, so the name `uart#1` is refused.
+
+### Options
+Giving `--task` twice is a bad option. Of any other option that's given twice, the last counts.
+`--activation` needs `--task`, and no two of `--activation`, `--list` and `--check` can be used
+together. `--worst` and `--episodes` have no effect with any of those three.
+
+### Time and memory
 A trace of 10 million events from 30 busy tasks that contend for 200 locks took about 17 seconds and
 360 MB. The replay's memory is in proportion to the trace. The time is roughly the events times the
 tasks that wait through them, and more where hundreds of locks are in one chain or held by one task.
 A chain is walked to its end even past a holder that spins, to see whether it's a circle.
-Each sleep is added up once for every lock that's held in it, so a task that leaks a lock and then
-sleeps, 20,000 times over, takes a second, and four times as long for twice as many. Their table
-takes about 500 bytes of memory for each row.
-Each case that's explained is read through separately, so to see all the activations of a task that
-has fallen thousands behind, use `--list` and not a huge `--worst`.
-A report can be huge if a task leaks locks: 4 GB for 20,000. A timeline through 10 million events
-took 2.9 GB of memory.
+
+Some answers cost much more:
+
+- A report can be huge if a task leaks locks, since a row names every lock that it holds. With
+  20,000 leaked locks, the report was 4 GB.
+- A timeline is built whole before it's printed. One through 10 million events took 2.9 GB of
+  memory.
+- Each sleep is added up once for every lock that's held in it. So a task that leaks a lock and then
+  sleeps, 20,000 times over, takes a second, and four times as long for twice as many. Their table
+  takes about 500 bytes of memory for each row.
+- Each case that's explained is read through separately. So to see all the activations of a task
+  that has fallen thousands behind, use `--list` and not a huge `--worst`.
